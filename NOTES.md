@@ -1,0 +1,15 @@
+# Notes
+
+## Open questions about the spec
+- **Do two fixed names clash if one is in a scope inside the other's?** Taken as no, since nested functions that each have a `self` are ordinary code. It's an error only if the inner one would capture a reference to the outer one.
+- **Is a symbol in scope before its declaration?** Taken as yes, throughout its scope, as a function is in most languages. Putting declarations in the order that the target needs is the caller's job.
+- **Is it an error to leave a section unfilled if the rendered fragment doesn't hold it?** Taken as no, since nothing is missing from that text, and the section may be for another file.
+
+## Rules that must always hold
+1. Each symbol has one name everywhere it appears, and that name is legal and not reserved.
+2. No generated name shadows another name, is shadowed by one, or captures a reference. That includes the names that raw text declares or uses.
+3. A symbol keeps its preferred spelling whenever that's available.
+4. Filling a section later gives the same output as writing it in place.
+5. The imports are exactly those that the output uses, each once.
+6. Clashing fixed names, a reference out of scope or an unfilled section give an error and no text.
+7. My text comes out as I wrote it, apart from indentation.
