@@ -2,8 +2,9 @@
 
 pub module
 
-part fragments
+part fragments, literals
 
+import type_parts { Nothing }
 import ./writer { Writer }
 
 // Returns the text of a fragment. `indentation` is what each `indent` adds to a line.
@@ -32,6 +33,8 @@ fn write(pieces: [read Piece], indentation: Str) -> Text {
       :verbatim(content) => writer.write_verbatim(content)
       :begin_indent => writer.begin_indent(indentation)
       :end_indent => writer.end_indent()
+      :begin_margin(margin) => writer.begin_margin(margin)
+      :end_margin => writer.end_margin()
       :nested(_) => panic("the pieces have been flattened")
     }
   }

@@ -6,7 +6,14 @@ part of emitter
 pub type Fragment { pieces: Frozen<List<Piece>> }
 
 // Whatever makes a `begin_` piece puts its `end_` piece in the same fragment.
-type Piece = text(Text) | verbatim(Text) | begin_indent | end_indent | nested(Fragment)
+type Piece =
+  | text(Text)
+  | verbatim(Text)
+  | begin_indent
+  | end_indent
+  | begin_margin(Text)
+  | end_margin
+  | nested(Fragment)
 
 fn Fragment.of(take pieces: List<Piece>) -> Fragment { Fragment { pieces: Frozen.of(pieces) } }
 
