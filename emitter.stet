@@ -1,28 +1,25 @@
-// Assembles source code for any language from fragments.
+// Assembles source code for any language from fragments and deferred sections.
 
 pub module
 
-part fragments, literals
+part fragments, literals, sections, problems
 
 import type_parts { Nothing }
 import ./writer { Writer }
 
+// Makes sections, holds what they're filled with, and renders fragments.
+pub type Emitter { last_id: Int = 0, contents: Map<Section, Fragment> = Map() }
+
+pub fn Emitter.new() -> Emitter { Emitter {} }
+
 // Returns the text of a fragment. `indentation` is what each `indent` adds to a line.
-pub fn render(fragment: Fragment, indentation: Str = "    ") -> Text {
-  write(flatten(fragment), indentation)
+pub fn Emitter.render(self, fragment: Fragment, indentation: Str = "    ") -> Text fails Problem {
+  write(flatten(fragment, @contents), indentation)
 }
 
-// Returns a fragment's pieces in order, with none nested. It keeps its own stack, since a fragment
-// that's built up in a loop can be millions of levels deep.
-fn flatten(fragment: Fragment) -> List<read Piece> {
-  var flat = List<read Piece>(), unread: List<[Piece]> = [fragment.pieces.value[..]]
-  while unread.pop() is some(pieces) {
-    piece = pieces.first() else continue
-    unread.push(pieces[1..])
-    if piece is :nested(inner) { unread.push(inner.pieces.value[..]) } else { flat.push(piece) }
-  }
-
-  flat
+fn Emitter.next_id(edit self) -> Int {
+  @last_id += 1
+  @last_id
 }
 
 fn write(pieces: [read Piece], indentation: Str) -> Text {
@@ -35,7 +32,7 @@ fn write(pieces: [read Piece], indentation: Str) -> Text {
       :end_indent => writer.end_indent()
       :begin_margin(margin) => writer.begin_margin(margin)
       :end_margin => writer.end_margin()
-      :nested(_) => panic("the pieces have been flattened")
+      :nested(_) | :section(_) => panic("the pieces have been flattened")
     }
   }
 

@@ -13,6 +13,7 @@ type Piece =
   | end_indent
   | begin_margin(Text)
   | end_margin
+  | section(Section)
   | nested(Fragment)
 
 fn Fragment.of(take pieces: List<Piece>) -> Fragment { Fragment { pieces: Frozen.of(pieces) } }

@@ -1,4 +1,5 @@
-import emitter { Fragment, indent, join, lines, render, text, verbatim }
+import emitter { Fragment, indent, join, lines, text, verbatim }
+import ./helpers { render }
 
 test "fragments are joined in order" {
   expect render(join([text("a"), text("b"), text("c")], text(", "))) == "a, b, c"

@@ -1,4 +1,5 @@
-import emitter { Fragment, code, indent, lines, render, verbatim }
+import emitter { Fragment, code, indent, lines, verbatim }
+import ./helpers { render }
 
 test "a literal takes fragments, text and integers" {
   borrowed = "b"

@@ -1,0 +1,61 @@
+// Sections, which hold a place in the output for a fragment that's written later.
+
+part of emitter
+
+// Interpolate a section where its contents belong. Use it only with the emitter that made it.
+pub type Section { id: Int, label: Text }
+
+pub Section is ToFragment {
+  fn to_fragment(self) -> Fragment { Fragment.of([:section(self)]) }
+}
+
+// Reserves a new section. The label is for error messages, and needn't be unique.
+pub fn Emitter.section(edit self, take label: Text) -> Section { Section { id: @next_id(), label } }
+
+// Gives a section its contents, which may be empty, and may hold other sections.
+pub fn Emitter.fill(edit self, section: Section, take content: Fragment) fails Problem {
+  claim fails == (old @contents).has(section)
+  claim if fails { identical(self, old self) }
+  claim if succeeds { identical(@contents.get(section), some(old content)) }
+  claim every other: Section {
+    other == section or identical(@contents.get(other), (old @contents).get(other))
+  }
+
+  if @contents.has(section) { fail :already_filled(section.label) }
+  @contents[section] = content
+}
+
+// Adds to the end of a section, which then counts as filled.
+pub fn Emitter.append(edit self, section: Section, take more: Fragment) {
+  @contents.get_or_insert(section, Fragment()).add(more)
+}
+
+// The pieces of a fragment that are still to be read, and the section that it fills, if any.
+type Unread { pieces: [Piece], section: read Section? = none }
+
+// Returns a fragment's pieces in order, with nested fragments and sections replaced by theirs. All
+// else works from this list, so nothing can tell what was written in a section. It keeps its own
+// stack, since a fragment that's built up in a loop can be millions of levels deep.
+fn flatten(fragment: Fragment, contents: Map<Section, Fragment>) -> List<read Piece> fails Problem {
+  var flat = List<read Piece>(), open_sections = Set<Section>()
+  var stack: List<Unread> = [Unread { pieces: fragment.pieces.value[..] }]
+  while stack.pop() is some(unread) {
+    piece = unread.pieces.first() else {
+      if unread.section is some(section) { open_sections.swap_remove(section) }
+      continue
+    }
+
+    stack.push(Unread { ..unread, pieces: unread.pieces[1..] })
+    match piece {
+      :nested(inner) => stack.push(Unread { pieces: inner.pieces.value[..] })
+      :section(section) => {
+        content = contents.get(section) else fail :unfilled_section(section.label)
+        if not open_sections.add(section) { fail :section_inside_itself(section.label) }
+        stack.push(Unread { pieces: content.pieces.value[..], section })
+      }
+      else => flat.push(piece)
+    }
+  }
+
+  flat
+}
