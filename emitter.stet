@@ -1,37 +1,54 @@
-// Assembles source code for any language from fragments and deferred sections.
+// Assembles source code for any language from fragments and deferred sections, and gives every
+// symbol one legal name without accidental shadowing.
 
 pub module
 
-part fragments, literals, sections, problems
+part fragments, literals, sections, symbols, language, problems, scopes, naming
 
 import type_parts { Nothing }
 import ./writer { Writer }
 
-// Makes sections, holds what they're filled with, and renders fragments.
+// Makes symbols and sections, holds what the sections are filled with, and renders fragments.
 pub type Emitter { last_id: Int = 0, contents: Map<Section, Fragment> = Map() }
+
+// A rendered file.
+pub type Output { pub readonly text: Text, names: Map<Symbol, Text> }
 
 pub fn Emitter.new() -> Emitter { Emitter {} }
 
-// Returns the text of a fragment. `indentation` is what each `indent` adds to a line.
-pub fn Emitter.render(self, fragment: Fragment, indentation: Str = "    ") -> Text fails Problem {
-  write(flatten(fragment, @contents), indentation)
+// Checks a fragment, chooses its names and writes it out as one file.
+pub fn Emitter.render(self, file: Fragment, language: Language) -> Output fails Problem {
+  pieces = flatten(file, @contents)
+  scopes = find_scopes(pieces)
+  check_scopes(scopes, language)
+  names = choose_names(scopes, language)
+  Output { text: write(pieces, names, language), names }
 }
+
+// Returns the name that a symbol was given, or none if it doesn't appear in this file.
+pub fn Output.name_of(self, symbol: Symbol) -> Str? { (try @names.get(symbol))[..] }
 
 fn Emitter.next_id(edit self) -> Int {
   @last_id += 1
   @last_id
 }
 
-fn write(pieces: [read Piece], indentation: Str) -> Text {
+fn write(pieces: [read Piece], names: Map<Symbol, Text>, language: Language) -> Text fails Problem {
   var writer = Writer.new()
   for piece in pieces {
     match piece {
       :text(content) => writer.write(content)
       :verbatim(content) => writer.write_verbatim(content)
-      :begin_indent => writer.begin_indent(indentation)
+      :name(symbol) => {
+        // Only a `member` can get this far without having been declared.
+        name = names.get(symbol) else fail :out_of_scope(symbol.identity.spelling)
+        writer.write(name)
+      }
+      :begin_indent => writer.begin_indent(language.indentation)
       :end_indent => writer.end_indent()
       :begin_margin(margin) => writer.begin_margin(margin)
       :end_margin => writer.end_margin()
+      :begin_scope | :end_scope | :declaration(_) | :outer_declaration(_) | :reference(_) => {}
       :nested(_) | :section(_) => panic("the pieces have been flattened")
     }
   }

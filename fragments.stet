@@ -13,6 +13,12 @@ type Piece =
   | end_indent
   | begin_margin(Text)
   | end_margin
+  | name(Symbol)
+  | begin_scope
+  | end_scope
+  | declaration(Symbol)
+  | outer_declaration(Symbol)
+  | reference(Symbol)
   | section(Section)
   | nested(Fragment)
 

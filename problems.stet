@@ -2,8 +2,18 @@
 
 part of emitter
 
-// Each case holds the label of the section that it's about.
-pub type Problem = unfilled_section(Text) | already_filled(Text) | section_inside_itself(Text)
+// Each case holds the label of the section, or the spelling of the symbol, that it's about.
+pub type Problem =
+  | unfilled_section(Text)
+  | already_filled(Text)
+  | section_inside_itself(Text)
+  | out_of_scope(Text)
+  | declared_twice(Text)
+  | no_outer_scope(Text)
+  | clashing_names(Text)
+  | captured(Text)
+  | illegal_name(Text)
+  | reserved_name(Text)
 
 Problem is Shown {
   fn text(self) -> Text {
@@ -11,6 +21,13 @@ Problem is Shown {
       :unfilled_section(label) => "section `{label}` was never filled"
       :already_filled(label) => "section `{label}` is already filled"
       :section_inside_itself(label) => "section `{label}` contains itself"
+      :out_of_scope(name) => "`{name}` is used outside any scope that declares it"
+      :declared_twice(name) => "`{name}` is declared again where it's already in scope"
+      :no_outer_scope(name) => "`{name}` can't be declared outside the outermost scope"
+      :clashing_names(name) => "two things in one scope both have to be named `{name}`"
+      :captured(name) => "a reference to `{name}` would reach something else with that fixed name"
+      :illegal_name(name) => "the fixed name `{name}` isn't a legal identifier"
+      :reserved_name(name) => "the fixed name `{name}` is a reserved word"
     }
   }
 }

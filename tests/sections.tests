@@ -1,11 +1,12 @@
 import emitter { Emitter, Fragment, code, indent }
+import ./helpers { text_of }
 
 test "a section takes the indentation of its place" {
   var out = Emitter()
   body = out.section("body")
   file = code("a\n{indent("  {body}")}\nd")
   out.fill(body, "b\nc")
-  expect out.render(file, "\t") == "a\n\t  b\n\t  c\nd"
+  expect text_of(out, file) == "a\n      b\n      c\nd"
 }
 
 test "sections can hold sections, be filled in any order and be placed twice" {
@@ -14,7 +15,7 @@ test "sections can hold sections, be filled in any order and be placed twice" {
   inner = out.section("part")
   out.fill(inner, "x")
   out.fill(outer, "({inner}, {inner})")
-  expect out.render("{outer} {inner}") == "(x, x) x"
+  expect text_of(out, "{outer} {inner}") == "(x, x) x"
 }
 
 test "a section can be added to" {
@@ -22,7 +23,7 @@ test "a section can be added to" {
   list = out.section("list")
   out.append(list, "a")
   out.append(list, "b")
-  expect out.render("[{list}]") == "[ab]"
+  expect text_of(out, "[{list}]") == "[ab]"
 }
 
 test "an unfilled section is an error until it's filled, even with nothing" {
@@ -30,10 +31,10 @@ test "an unfilled section is an error until it's filled, even with nothing" {
   outer = out.section("outer")
   inner = out.section("inner")
   out.fill(outer, "[{inner}]")
-  expect out.render("{outer}") fails :unfilled_section("inner")
-  expect out.render("other file") == "other file"
+  expect text_of(out, "{outer}") fails :unfilled_section("inner")
+  expect text_of(out, "other file") == "other file"
   out.fill(inner, Fragment())
-  expect out.render("{outer}") == "[]"
+  expect text_of(out, "{outer}") == "[]"
 }
 
 test "a second fill is refused, and the first is kept" {
@@ -41,7 +42,7 @@ test "a second fill is refused, and the first is kept" {
   body = out.section("body")
   out.fill(body, "first")
   expect out.fill(body, "second") fails :already_filled("body")
-  expect out.render("{body}") == "first"
+  expect text_of(out, "{body}") == "first"
 }
 
 test "a section that contains itself is an error" {
@@ -50,5 +51,5 @@ test "a section that contains itself is an error" {
   second = out.section("second")
   out.fill(first, "a{second}")
   out.fill(second, "b{first}")
-  expect out.render("{first}") fails :section_inside_itself("first")
+  expect text_of(out, "{first}") fails :section_inside_itself("first")
 }

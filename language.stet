@@ -1,0 +1,32 @@
+// What rendering needs to know about the target language.
+
+part of emitter
+
+pub data Language {
+  // Words that no symbol may be named.
+  reserved: List<Text> = [],
+  // Makes any text a legal identifier. It has to return a legal one unchanged.
+  legalize: fn(Str) -> Text = ascii_identifier,
+  // Two names are the same if this returns the same text for them. See `ignoring_case`.
+  name_key: fn(Str) -> Text = as_written,
+  // What each `indent` adds to a line.
+  indentation: Text = "    ",
+}
+
+// Makes an identifier as C spells them. Each character that isn't an ASCII letter or digit becomes
+// an underscore, and one is put first if the name would be empty or start with a digit.
+pub fn ascii_identifier(spelling: Str) -> Text {
+  var name = ""
+  if spelling.is_empty() or spelling[0].is_digit() { name.push('_') }
+  for c in spelling.chars {
+    name.push_char(if c is 'a'..='z' | 'A'..='Z' | '0'..='9' { c } else { '_' })
+  }
+
+  name
+}
+
+// A `name_key` for a language in which `id` and `ID` are two names.
+pub fn as_written(name: Str) -> Text { name }
+
+// A `name_key` for a language in which `id` and `ID` are one name, such as SQL or Pascal.
+pub fn ignoring_case(name: Str) -> Text { name.lower_ascii() }

@@ -1,0 +1,84 @@
+// Finds the scopes in the output, and checks that each reference reaches the symbol that it means.
+
+part of emitter
+
+// Scopes are numbered in the order that they begin, so those inside one come straight after it.
+type Scope {
+  last_inside: Int = 0,  // The number of the last scope inside this one, or else its own.
+  declared: List<Symbol> = [],
+  referenced: List<Symbol> = [],
+}
+
+fn find_scopes(pieces: [read Piece]) -> List<Scope> fails Problem {
+  var scopes: List<Scope> = [Scope {}], open: List<Int> = [0]
+  for piece in pieces {
+    current = open[open.size - 1]
+    match piece {
+      :begin_scope => {
+        open.push(scopes.size)
+        scopes.push(Scope {})
+      }
+      :end_scope => {
+        scopes[current].last_inside = scopes.size - 1
+        _ = open.pop()
+      }
+      :declaration(symbol) => scopes[current].declared.push(symbol)
+      :outer_declaration(symbol) => {
+        outer = open.get(open.size - 2) else fail :no_outer_scope(symbol.identity.spelling)
+        scopes[outer].declared.push(symbol)
+      }
+      :reference(symbol) => scopes[current].referenced.push(symbol)
+      else => {}
+    }
+  }
+
+  scopes[0].last_inside = scopes.size - 1
+  scopes
+}
+
+// What can be seen from one scope.
+type Visible {
+  symbols: Set<Symbol> = Set(),
+  fixed: Map<Text, List<FixedDeclaration>> = Map(),  // By the name's key, with the innermost last.
+}
+
+type FixedDeclaration { symbol: Symbol, scope: Int }
+
+fn check_scopes(scopes: [Scope], language: Language) fails Problem {
+  var visible = Visible {}, open = List<Int>()
+  for number, current in scopes {
+    while open.last() is some(innermost) and scopes[innermost].last_inside < number {
+      decreases open.size
+
+      for symbol in scopes[innermost].declared { visible.forget(symbol, language) }
+      _ = open.pop()
+    }
+
+    open.push(number)
+    for symbol in current.declared { visible.declare(symbol, number, language) }
+    for symbol in current.referenced { visible.check_reference(symbol, language) }
+  }
+}
+
+fn Visible.declare(edit self, symbol: Symbol, scope: Int, language: Language) fails Problem {
+  spelling = symbol.identity.spelling
+  if not @symbols.add(symbol) { fail :declared_twice(spelling) }
+
+  edit namesakes = @fixed.get_or_insert(language.name_key(spelling), [])
+  if namesakes.last()?.scope == scope { fail :clashing_names(spelling) }
+  namesakes.push(FixedDeclaration { symbol, scope })
+}
+
+fn Visible.forget(edit self, symbol: Symbol, language: Language) {
+  @symbols.swap_remove(symbol)
+  _ = @fixed[language.name_key(symbol.identity.spelling)].pop()
+}
+
+fn Visible.check_reference(self, symbol: Symbol, language: Language) fails Problem {
+  spelling = symbol.identity.spelling
+  if not @symbols.has(symbol) { fail :out_of_scope(spelling) }
+  if @fixed_named(language.name_key(spelling)) != symbol { fail :captured(spelling) }
+}
+
+// Returns the fixed symbol that a name with this key would be taken to mean.
+fn Visible.fixed_named(self, key: Str) -> Symbol? { (try (try @fixed.get(key)).last()).symbol }
