@@ -3,9 +3,11 @@
 
 pub module
 
-part fragments, literals, sections, symbols, language, problems, scopes, naming
+part fragments, literals, sections, symbols, language, problems, scopes, naming, numbering
 
 import type_parts { Nothing }
+import ./register { Name, Register }
+import ./scope_set { Span }
 import ./writer { Writer }
 
 // Makes symbols and sections, holds what the sections are filled with, and renders fragments.

@@ -9,6 +9,8 @@ pub data Language {
   legalize: fn(Str) -> Text = ascii_identifier,
   // Two names are the same if this returns the same text for them. See `ignoring_case`.
   name_key: fn(Str) -> Text = as_written,
+  // Spells a name's stand-in with a number from 2 up. The result is passed to `legalize`.
+  numbered: fn(Str, Int) -> Text = with_suffix,
   // What each `indent` adds to a line.
   indentation: Text = "    ",
 }
@@ -30,3 +32,6 @@ pub fn as_written(name: Str) -> Text { name }
 
 // A `name_key` for a language in which `id` and `ID` are one name, such as SQL or Pascal.
 pub fn ignoring_case(name: Str) -> Text { name.lower_ascii() }
+
+// A `numbered` that gives `name_2`, `name_3` and so on.
+pub fn with_suffix(name: Str, number: Int) -> Text { "{name}_{number}" }

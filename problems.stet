@@ -14,6 +14,7 @@ pub type Problem =
   | captured(Text)
   | illegal_name(Text)
   | reserved_name(Text)
+  | no_legal_name(Text)
 
 Problem is Shown {
   fn text(self) -> Text {
@@ -28,6 +29,8 @@ Problem is Shown {
       :captured(name) => "a reference to `{name}` would reach something else with that fixed name"
       :illegal_name(name) => "the fixed name `{name}` isn't a legal identifier"
       :reserved_name(name) => "the fixed name `{name}` is a reserved word"
+      :no_legal_name(name) =>
+        "the language's `numbered` and `legalize` give no more names for `{name}`"
     }
   }
 }

@@ -63,6 +63,7 @@ fn check_scopes(scopes: [Scope], language: Language) fails Problem {
 fn Visible.declare(edit self, symbol: Symbol, scope: Int, language: Language) fails Problem {
   spelling = symbol.identity.spelling
   if not @symbols.add(symbol) { fail :declared_twice(spelling) }
+  if not symbol.identity.is_fixed { return }
 
   edit namesakes = @fixed.get_or_insert(language.name_key(spelling), [])
   if namesakes.last()?.scope == scope { fail :clashing_names(spelling) }
@@ -71,13 +72,19 @@ fn Visible.declare(edit self, symbol: Symbol, scope: Int, language: Language) fa
 
 fn Visible.forget(edit self, symbol: Symbol, language: Language) {
   @symbols.swap_remove(symbol)
-  _ = @fixed[language.name_key(symbol.identity.spelling)].pop()
+  if symbol.identity.is_fixed {
+    _ = @fixed[language.name_key(symbol.identity.spelling)].pop()
+  }
 }
 
 fn Visible.check_reference(self, symbol: Symbol, language: Language) fails Problem {
   spelling = symbol.identity.spelling
   if not @symbols.has(symbol) { fail :out_of_scope(spelling) }
-  if @fixed_named(language.name_key(spelling)) != symbol { fail :captured(spelling) }
+
+  // Generated names are chosen so that they capture nothing and nothing captures them.
+  if symbol.identity.is_fixed and @fixed_named(language.name_key(spelling)) != symbol {
+    fail :captured(spelling)
+  }
 }
 
 // Returns the fixed symbol that a name with this key would be taken to mean.

@@ -5,7 +5,7 @@ part of emitter
 // Something with a name. Interpolate it to refer to it, and use `declare` where it's introduced.
 pub type Symbol { identity: Frozen<Identity> }
 
-data Identity { id: Int, spelling: Text }
+data Identity { id: Int, spelling: Text, is_fixed: Bool }
 
 pub Symbol is Equal
 
@@ -13,9 +13,15 @@ pub Symbol is ToFragment {
   fn to_fragment(self) -> Fragment { Fragment.of([:reference(self), :name(self)]) }
 }
 
+// Makes a new symbol, which is named `preferred` if that's available, and otherwise something like
+// it. Use it only with the emitter that made it.
+pub fn Emitter.symbol(edit self, take preferred: Text) -> Symbol {
+  Symbol { identity: Frozen.of(Identity { id: @next_id(), spelling: preferred, is_fixed: false }) }
+}
+
 // Makes a new symbol that has to have exactly this name, such as `main`.
 pub fn Emitter.fixed_symbol(edit self, take name: Text) -> Symbol {
-  Symbol { identity: Frozen.of(Identity { id: @next_id(), spelling: name }) }
+  Symbol { identity: Frozen.of(Identity { id: @next_id(), spelling: name, is_fixed: true }) }
 }
 
 // Keeps the symbols that `body` declares from being seen outside it. It writes no braces and no

@@ -1,0 +1,104 @@
+import emitter {
+  Emitter, Fragment, Language, ascii_identifier, declare, ignoring_case, join, scope,
+}
+import ./helpers { plain, text_of }
+
+// Declares a new symbol for each spelling, all in one scope, and returns their names.
+fn names_for(spellings: [Str], language: Language = plain()) -> Text {
+  var out = Emitter()
+  declarations = spellings.map(spelling => declare(out.symbol(spelling)))
+  out.render(join(declarations, " "), language).text
+}
+
+test "a symbol keeps its spelling, or else is made legal or numbered" {
+  expect names_for(["a", "b"]) == "a b"
+  expect names_for(["a", "a", "a"]) == "a a_2 a_3"
+  expect names_for(["class", "if", "if"]) == "class_2 if_2 if_3"
+  expect names_for(["user-id", "2d", "", "naïve"]) == "user_id _2d _ na_ve"
+}
+
+test "a renamed symbol never takes the spelling that another prefers" {
+  expect names_for(["x", "x", "x_2"]) == "x x_3 x_2"
+  expect names_for(["a-b", "a_b"]) == "a_b_2 a_b"
+}
+
+test "a symbol has the same name everywhere, which the caller can ask for" {
+  var out = Emitter()
+  first = out.symbol("x")
+  second = out.symbol("x")
+  unused = out.symbol("x")
+  output = out.render("{second} {declare(first)} {declare(second)} {scope("{second}")}", plain())
+  expect output.text == "x_2 x x_2 x_2"
+  expect output.name_of(second) == "x_2" and output.name_of(unused) is none
+}
+
+test "an inner symbol gives way to an outer one, even one that's declared after it" {
+  var out = Emitter()
+  inner = out.symbol("x")
+  outer = out.symbol("x")
+  expect text_of(out, "{scope(scope(declare(inner)))} {declare(outer)}") == "x_2 x"
+}
+
+test "scopes side by side use the same names" {
+  var out = Emitter()
+  functions = List.filled_by(2, _ => {
+    scope("({declare(out.symbol("x"))} {declare(out.symbol("x"))})")
+  })
+
+  expect text_of(out, join(functions, " ")) == "(x x_2) (x x_2)"
+}
+
+test "a generated name gives way to a fixed one, inside it or outside" {
+  var out = Emitter()
+  generated = declare(out.symbol("x"))
+  fixed = declare(out.fixed_symbol("x"))
+  expect text_of(out, "{generated} {fixed}") == "x_2 x"
+  expect text_of(out, "{generated} {scope(fixed)}") == "x_2 x"
+  expect text_of(out, "{scope(generated)} {fixed}") == "x_2 x"
+  expect text_of(out, "{scope(generated)} {scope(fixed)}") == "x x"
+}
+
+test "a symbol that's declared in two scopes has a name that's free in both" {
+  var out = Emitter()
+  shared_temporary = declare(out.symbol("t"))
+  fixed = declare(out.fixed_symbol("t"))
+  file = join([scope(shared_temporary), scope("{shared_temporary} {fixed}")], " ")
+  expect text_of(out, file) == "t_2 t_2 t"
+}
+
+test "names that differ only in case collide if the language ignores it" {
+  language = Language { ..plain(), name_key: ignoring_case }
+  expect names_for(["id", "ID", "Id", "IF"], language) == "id ID_2 Id_3 IF_2"
+}
+
+fn six_letters(spelling: Str) -> Text { ascii_identifier(spelling).first_bytes(6) }
+
+test "a name is shortened to fit its number within a length limit" {
+  language = Language { legalize: six_letters }
+  expect names_for(["counter1", "counter2", "counter3"], language) == "counte count_ coun_3"
+
+  many = names_for(List.filled(1000, "counter"), language)
+  expect Set.of(many.split(' ').list()).size == 1000 and many.split(' ').all(name => name.size <= 6)
+}
+
+fn letters_only(spelling: Str) -> Text { spelling.bytes.filter(b => b.is_letter()).utf8_lossy() }
+
+fn with_letters(name: Str, number: Int) -> Text { name + "I".repeat(number) }
+
+test "a language with no digits can number names its own way" {
+  language = Language { legalize: letters_only, numbered: with_letters }
+  expect names_for(["x", "x", "x", "42"], language) == "x xII xIII II"
+}
+
+test "running out of names is an error" {
+  language = Language { legalize: letters_only }
+  expect names_for(["x", "x"], language) fails :no_legal_name("x")
+  expect names_for(["42"], language) fails :no_legal_name("42")
+}
+
+test "many symbols can want one name, side by side or nested" {
+  var out = Emitter(), nest = Fragment()
+  for _ in 0..5000 { nest = scope("{declare(out.symbol("t"))} {nest}") }
+  expect text_of(out, nest).ends_with(" t_4999 t_5000 ")
+  expect names_for(List.filled(5000, "t")).ends_with(" t_4999 t_5000")
+}
