@@ -3,7 +3,7 @@
 
 pub module
 
-part fragments, literals, sections, symbols, language, problems, scopes, naming, numbering
+part fragments, literals, sections, symbols, raw_text, language, problems, scopes, naming, numbering
 
 import type_parts { Nothing }
 import ./register { Name, Register }
@@ -22,8 +22,8 @@ pub fn Emitter.new() -> Emitter { Emitter {} }
 pub fn Emitter.render(self, file: Fragment, language: Language) -> Output fails Problem {
   pieces = flatten(file, @contents)
   scopes = find_scopes(pieces)
-  check_scopes(scopes, language)
-  names = choose_names(scopes, language)
+  globals = check_scopes(scopes, language)
+  names = choose_names(scopes, globals, language)
   Output { text: write(pieces, names, language), names }
 }
 
@@ -51,6 +51,7 @@ fn write(pieces: [read Piece], names: Map<Symbol, Text>, language: Language) -> 
       :begin_margin(margin) => writer.begin_margin(margin)
       :end_margin => writer.end_margin()
       :begin_scope | :end_scope | :declaration(_) | :outer_declaration(_) | :reference(_) => {}
+      :raw_declaration(_) | :raw_reference(_) | :global_reference(_) => {}
       :nested(_) | :section(_) => panic("the pieces have been flattened")
     }
   }

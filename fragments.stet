@@ -19,6 +19,9 @@ type Piece =
   | declaration(Symbol)
   | outer_declaration(Symbol)
   | reference(Symbol)
+  | raw_declaration(Text)
+  | raw_reference(Text)
+  | global_reference(Text)
   | section(Section)
   | nested(Fragment)
 

@@ -6,25 +6,27 @@ part of emitter
 // A symbol that's waiting for a generated name.
 type Request { symbol: Symbol, first_choice: Name, spans: List<Span> }
 
-fn choose_names(scopes: [Scope], language: Language) -> Map<Symbol, Text> fails Problem {
+fn choose_names(scopes: [Scope], globals: Set<Text>, language: Language) -> Map<Symbol, Text>
+    fails Problem {
   reserved = Set.of(language.reserved.map(word => language.name_key(word)))
   var fixed = List<(Name, List<Span>)>(), requests = List<Request>()
   var named = List<Symbol>()  // In the order of the register's holders.
   for (symbol, spans) in spans_by_symbol(scopes).into_list() {
     spelling = symbol.identity.spelling
     if symbol.identity.is_fixed {
-      fixed.push((fixed_name(spelling, reserved, language), spans))
+      fixed.push((fixed_name(symbol, reserved, language), spans))
       named.push(symbol)
     } else {
       requests.push(Request { symbol, first_choice: language.legal_name(spelling), spans })
     }
   }
 
-  var numbering = Numbering.new(reserved)
+  off_limits = reserved.union(globals)
+  var numbering = Numbering.new(off_limits)
   for (name, _) in fixed { numbering.avoid(name) }
   for request in requests { numbering.avoid(request.first_choice) }
 
-  var register = Register.new(reserved, fixed)
+  var register = Register.new(off_limits, fixed)
   unlucky = grant_first_choices(edit register, edit named, requests)
   for request in unlucky {
     if not numbering.grant(edit register, request, language) {
@@ -51,9 +53,13 @@ fn spans_by_symbol(scopes: [Scope]) -> Map<Symbol, List<Span>> {
   spans
 }
 
-fn fixed_name(spelling: Str, reserved: Set<Text>, language: Language) -> Name fails Problem {
-  name = language.legal_name(spelling)
-  if spelling.is_empty() or name.text != spelling { fail :illegal_name(spelling) }
+fn fixed_name(symbol: Symbol, reserved: Set<Text>, language: Language) -> Name fails Problem {
+  spelling = symbol.identity.spelling
+  name = Name { text: spelling, key: language.name_key(spelling) }
+
+  // How raw text spells its names is up to its author. They only have to be avoided.
+  if symbol.identity.origin is :raw_text(_) { return name }
+  if spelling.is_empty() or language.legalize(spelling) != spelling { fail :illegal_name(spelling) }
   if reserved.has(name.key) { fail :reserved_name(spelling) }
   name
 }

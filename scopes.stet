@@ -7,11 +7,13 @@ type Scope {
   last_inside: Int = 0,  // The number of the last scope inside this one, or else its own.
   declared: List<Symbol> = [],
   referenced: List<Symbol> = [],
+  raw_references: List<Text> = [],
+  global_references: List<Text> = [],
 }
 
 fn find_scopes(pieces: [read Piece]) -> List<Scope> fails Problem {
   var scopes: List<Scope> = [Scope {}], open: List<Int> = [0]
-  for piece in pieces {
+  for position, piece in pieces {
     current = open[open.size - 1]
     match piece {
       :begin_scope => {
@@ -28,6 +30,11 @@ fn find_scopes(pieces: [read Piece]) -> List<Scope> fails Problem {
         scopes[outer].declared.push(symbol)
       }
       :reference(symbol) => scopes[current].referenced.push(symbol)
+      :raw_declaration(name) => {
+        scopes[current].declared.push(Symbol.of(:raw_text(position), name, is_fixed: true))
+      }
+      :raw_reference(name) => scopes[current].raw_references.push(name)
+      :global_reference(name) => scopes[current].global_references.push(name)
       else => {}
     }
   }
@@ -44,8 +51,9 @@ type Visible {
 
 type FixedDeclaration { symbol: Symbol, scope: Int }
 
-fn check_scopes(scopes: [Scope], language: Language) fails Problem {
-  var visible = Visible {}, open = List<Int>()
+// Returns the keys of the global names that are used, which are those from outside the file.
+fn check_scopes(scopes: [Scope], language: Language) -> Set<Text> fails Problem {
+  var visible = Visible {}, open = List<Int>(), globals = Set<Text>()
   for number, current in scopes {
     while open.last() is some(innermost) and scopes[innermost].last_inside < number {
       decreases open.size
@@ -57,7 +65,19 @@ fn check_scopes(scopes: [Scope], language: Language) fails Problem {
     open.push(number)
     for symbol in current.declared { visible.declare(symbol, number, language) }
     for symbol in current.referenced { visible.check_reference(symbol, language) }
+    for name in current.raw_references {
+      key = language.name_key(name)
+      if visible.fixed_named(key) is none { globals.add(key) }
+    }
+
+    for name in current.global_references {
+      key = language.name_key(name)
+      if visible.fixed_named(key) is not none { fail :captured(name) }
+      globals.add(key)
+    }
   }
+
+  globals
 }
 
 fn Visible.declare(edit self, symbol: Symbol, scope: Int, language: Language) fails Problem {

@@ -5,7 +5,14 @@ part of emitter
 // Something with a name. Interpolate it to refer to it, and use `declare` where it's introduced.
 pub type Symbol { identity: Frozen<Identity> }
 
-data Identity { id: Int, spelling: Text, is_fixed: Bool }
+data Identity { origin: Origin, spelling: Text, is_fixed: Bool }
+
+// The numbers tell apart symbols that are otherwise alike.
+type Origin = made(Int) | raw_text(Int)
+
+fn Symbol.of(take origin: Origin, take spelling: Text, is_fixed: Bool) -> Symbol {
+  Symbol { identity: Frozen.of(Identity { origin, spelling, is_fixed }) }
+}
 
 pub Symbol is Equal
 
@@ -16,12 +23,12 @@ pub Symbol is ToFragment {
 // Makes a new symbol, which is named `preferred` if that's available, and otherwise something like
 // it. Use it only with the emitter that made it.
 pub fn Emitter.symbol(edit self, take preferred: Text) -> Symbol {
-  Symbol { identity: Frozen.of(Identity { id: @next_id(), spelling: preferred, is_fixed: false }) }
+  Symbol.of(:made(@next_id()), preferred, is_fixed: false)
 }
 
 // Makes a new symbol that has to have exactly this name, such as `main`.
 pub fn Emitter.fixed_symbol(edit self, take name: Text) -> Symbol {
-  Symbol { identity: Frozen.of(Identity { id: @next_id(), spelling: name, is_fixed: true }) }
+  Symbol.of(:made(@next_id()), name, is_fixed: true)
 }
 
 // Keeps the symbols that `body` declares from being seen outside it. It writes no braces and no
