@@ -3,7 +3,17 @@
 
 pub module
 
-part fragments, literals, sections, symbols, raw_text, language, problems, scopes, naming, numbering
+part fragments
+part literals
+part sections
+part symbols
+part raw_text
+part imports
+part language
+part problems
+part scopes
+part naming
+part numbering
 
 import type_parts { Nothing }
 import ./register { Name, Register }
@@ -21,10 +31,12 @@ pub fn Emitter.new() -> Emitter { Emitter {} }
 // Checks a fragment, chooses its names and writes it out as one file.
 pub fn Emitter.render(self, file: Fragment, language: Language) -> Output fails Problem {
   pieces = flatten(file, @contents)
-  scopes = find_scopes(pieces)
+  used_imports = gather_imports(pieces)
+  scopes = find_scopes(pieces, used_imports)
   globals = check_scopes(scopes, language)
   names = choose_names(scopes, globals, language)
-  Output { text: write(pieces, names, language), names }
+  import_text = format_imports(used_imports, names, language)
+  Output { text: write(pieces, names, import_text, language), names }
 }
 
 // Returns the name that a symbol was given, or none if it doesn't appear in this file.
@@ -35,8 +47,18 @@ fn Emitter.next_id(edit self) -> Int {
   @last_id
 }
 
-fn write(pieces: [read Piece], names: Map<Symbol, Text>, language: Language) -> Text fails Problem {
+fn write(
+  pieces: [read Piece],
+  names: Map<Symbol, Text>,
+  import_text: Str,
+  language: Language,
+) -> Text fails Problem {
   var writer = Writer.new()
+  if not pieces.any(piece => piece is :imports) {
+    writer.write(import_text)
+    writer.end_line()
+  }
+
   for piece in pieces {
     match piece {
       :text(content) => writer.write(content)
@@ -46,6 +68,7 @@ fn write(pieces: [read Piece], names: Map<Symbol, Text>, language: Language) -> 
         name = names.get(symbol) else fail :out_of_scope(symbol.identity.spelling)
         writer.write(name)
       }
+      :imports => writer.write(import_text)
       :begin_indent => writer.begin_indent(language.indentation)
       :end_indent => writer.end_indent()
       :begin_margin(margin) => writer.begin_margin(margin)

@@ -22,6 +22,7 @@ type Piece =
   | raw_declaration(Text)
   | raw_reference(Text)
   | global_reference(Text)
+  | imports
   | section(Section)
   | nested(Fragment)
 

@@ -7,6 +7,9 @@ pub data Language {
   reserved: List<Text> = [],
   // Makes any text a legal identifier. It has to return a legal one unchanged.
   legalize: fn(Str) -> Text = ascii_identifier,
+  // Writes the imports, which are sorted by module and then by name. It isn't called if there are
+  // none. If it writes names of its own, such as `require`, reserve them.
+  format_imports: (fn([Import]) -> Text)? = none,
   // Two names are the same if this returns the same text for them. See `ignoring_case`.
   name_key: fn(Str) -> Text = as_written,
   // Spells a name's stand-in with a number from 2 up. The result is passed to `legalize`.

@@ -2,7 +2,7 @@
 
 part of emitter
 
-// Each case holds the label of the section, or the spelling of the symbol, that it's about.
+// A case's text is the label of the section, the spelling of the symbol or the module it's about.
 pub type Problem =
   | unfilled_section(Text)
   | already_filled(Text)
@@ -15,6 +15,9 @@ pub type Problem =
   | illegal_name(Text)
   | reserved_name(Text)
   | no_legal_name(Text)
+  | declared_import(Text)
+  | no_import_format(Text)
+  | imports_placed_twice
 
 Problem is Shown {
   fn text(self) -> Text {
@@ -31,6 +34,9 @@ Problem is Shown {
       :reserved_name(name) => "the fixed name `{name}` is a reserved word"
       :no_legal_name(name) =>
         "the language's `numbered` and `legalize` give no more names for `{name}`"
+      :declared_import(name) => "`{name}` is imported, so it can't be declared"
+      :no_import_format(module) => "`{module}` is used, but the language has no `format_imports`"
+      :imports_placed_twice => "the file has more than one place for its imports"
     }
   }
 }

@@ -11,8 +11,8 @@ type Scope {
   global_references: List<Text> = [],
 }
 
-fn find_scopes(pieces: [read Piece]) -> List<Scope> fails Problem {
-  var scopes: List<Scope> = [Scope {}], open: List<Int> = [0]
+fn find_scopes(pieces: [read Piece], used_imports: [Symbol]) -> List<Scope> fails Problem {
+  var scopes: List<Scope> = [Scope {}], open: List<Int> = [0], import_scope: Int? = none
   for position, piece in pieces {
     current = open[open.size - 1]
     match piece {
@@ -35,11 +35,18 @@ fn find_scopes(pieces: [read Piece]) -> List<Scope> fails Problem {
       }
       :raw_reference(name) => scopes[current].raw_references.push(name)
       :global_reference(name) => scopes[current].global_references.push(name)
+      :imports => {
+        if import_scope is not none { fail :imports_placed_twice }
+        import_scope = current
+      }
       else => {}
     }
   }
 
   scopes[0].last_inside = scopes.size - 1
+
+  // Imports come last, so they get the aliases, and the file's own declarations keep their names.
+  scopes[import_scope else 0].declared.extend(used_imports)
   scopes
 }
 

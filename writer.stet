@@ -37,6 +37,10 @@ pub fn Writer.write_verbatim(edit self, text: Str) {
   @output.add(text)
 }
 
+pub fn Writer.end_line(edit self) {
+  if not @is_at_line_start() { @write("\n") }
+}
+
 pub fn Writer.begin_indent(edit self, step: Str) {
   @open_indents.push(OpenIndent { output_size: @output.size, indentation_size: @indentation.size })
   @indentation.add(step)

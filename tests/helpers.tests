@@ -1,6 +1,10 @@
-import emitter { Emitter, Fragment, Language }
+import emitter { Emitter, Fragment, Import, Language }
 
-pub fn plain() -> Language { Language { reserved: ["if", "class"] } }
+pub fn plain() -> Language { Language { reserved: ["if", "class"], format_imports } }
+
+fn format_imports(list: [Import]) -> Text {
+  list.map(each => "use {each.module}.{each.name else "*"} as {each.alias}").join("\n")
+}
 
 pub fn text_of(out: Emitter, fragment: Fragment) -> Text { out.render(fragment, plain()).text }
 

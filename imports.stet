@@ -1,0 +1,68 @@
+// Symbols from other modules. Each is imported only if the file uses it, and its alias is chosen
+// like any other name. Calls with the same arguments return the same symbol.
+
+part of emitter
+
+// One import, as it's passed to the language's `format_imports`.
+pub data Import {
+  module: Text,
+  name: Text?,  // What the module calls it, or none if the whole module is imported.
+  alias: Text,  // What this file calls it.
+}
+
+// A name that a module exports. Its alias is `preferred`, or else `name`, if that's available.
+pub fn imported(take module: Text, name: Str, preferred: Str? = none) -> Symbol {
+  Symbol.of(:imported(module, name), preferred else name, is_fixed: false)
+}
+
+// A whole module, as in Go, or Python's `import numpy as np`.
+pub fn imported_module(take module: Text, take preferred: Text) -> Symbol {
+  Symbol.of(:imported(module, none), preferred, is_fixed: false)
+}
+
+// A name that can't have an alias, as in C or Java. It's a fixed name.
+pub fn imported_fixed(take module: Text, name: Str) -> Symbol {
+  Symbol.of(:imported(module, name), name, is_fixed: true)
+}
+
+// Marks where the imports are written, and so the scope that they're declared in. In a file with no
+// such mark, they come first.
+pub fn imports() -> Fragment { Fragment.of([:imports]) }
+
+// Refers to a symbol without writing it, as when raw text needs something to be imported.
+pub fn mention(symbol: Symbol) -> Fragment { Fragment.of([:reference(symbol)]) }
+
+// Returns the imported symbols that are used. They're sorted, so that moving a use of one doesn't
+// change which gets an alias.
+fn gather_imports(pieces: [read Piece]) -> List<Symbol> fails Problem {
+  var used = Set<Symbol>()
+  for piece in pieces {
+    match piece {
+      :name(symbol) | :reference(symbol) if symbol.is_imported() => used.add(symbol)
+      :declaration(symbol) | :outer_declaration(symbol) if symbol.is_imported() => {
+        fail :declared_import(symbol.identity.spelling)
+      }
+      else => {}
+    }
+  }
+
+  used.into_list().sorted_by(symbol => {
+    each = symbol.to_import(symbol.identity.spelling)
+    (each.module, each.name else "", each.alias, symbol.identity.is_fixed)
+  })
+}
+
+fn format_imports(used: [Symbol], names: Map<Symbol, Text>, language: Language) -> Text
+    fails Problem {
+  list = used.map(symbol => symbol.to_import(names[symbol]))
+  first = list.first() else return ""
+  format = language.format_imports else fail :no_import_format(first.module)
+  format(list)
+}
+
+fn Symbol.is_imported(self) -> Bool { @identity.origin is :imported(_, _) }
+
+fn Symbol.to_import(self, take alias: Text) -> Import {
+  :imported(module, name) = @identity.origin else panic("only imported symbols are gathered")
+  Import { module, name, alias }
+}
