@@ -6,14 +6,14 @@ type Numbering {
   // Keys that are reserved, or that some symbol asked for. Leaving these out of each series once
   // saves every scope from trying them again.
   avoided: Set<Text>,
-  series: Map<Text, Series> = Map(),  // By the text of the first choice.
+  series: Map<Text, Series> = Map(),  // By stem.
 }
 
-// The numbered names for one first choice, which are made as they're needed.
+// The numbered names for one stem, which are made as they're needed.
 type Series {
   stem: Text,
   next_number: Int = 2,
-  made: Set<Text>,  // The keys of the first choice and of every name so far, even an avoided one.
+  made: Set<Text>,  // The keys of the stem and of every name so far, even an avoided one.
   names: List<Name> = [],
   grants: List<Grant> = [],  // Those in the scopes around the latest one, with the innermost last.
 }
@@ -28,29 +28,44 @@ fn Numbering.avoid(edit self, name: Name) { @avoided.add(name.key) }
 
 // Returns false if the language has no name left. Requests have to come in the order of their
 // first scopes.
+//
+// A series runs out when `legalize` cuts its numbers off to keep within a length limit, and then a
+// shorter stem makes room. Many long names can shorten to one stem, so they share its series.
 fn Numbering.grant(
   edit self,
   edit register: Register,
   request: Request,
   language: Language,
 ) -> Bool {
-  choice = request.first_choice
-  edit series = @series.get_or_insert_by(choice.text, () => {
-    Series { stem: choice.text, made: Set.of([choice.key]) }
-  })
-
-  home = request.spans[0]
-  var index = series.first_index_in(home.first)
+  var stem = request.first_choice.text
   loop {
-    if index == series.names.size {
-      series.names.push(series.next_name(@avoided, language) else return false)
-    }
+    decreases stem.size
 
-    if register.grant(series.names[index], request.spans) { break }
+    edit series = @series.get_or_insert_by(stem, () => Series.new(stem, language))
+    if series.grant(edit register, request.spans, @avoided, language) { return true }
+    if stem.pop() is none { return false }
+  }
+}
+
+fn Series.new(stem: Str, language: Language) -> Series {
+  Series { stem, made: Set.of([language.legal_name(stem).key]) }
+}
+
+fn Series.grant(
+  edit self,
+  edit register: Register,
+  spans: [Span],
+  avoided: Set<Text>,
+  language: Language,
+) -> Bool {
+  var index = @first_index_in(spans[0].first)
+  loop {
+    if index == @names.size { @names.push(@next_name(avoided, language) else return false) }
+    if register.grant(@names[index], spans) { break }
     index += 1
   }
 
-  series.grants.push(Grant { last_inside: home.last, index })
+  @grants.push(Grant { last_inside: spans[0].last, index })
   true
 }
 
@@ -65,16 +80,12 @@ fn Series.first_index_in(edit self, scope: Int) -> Int {
   0
 }
 
-// If a number gives a name that was made before, `legalize` has probably cut the number off to
-// keep within a length limit, so the stem is shortened to make room. That also ends the search if
-// no number will ever help.
+// The series ends at the first number that gives no new name. Only so many new names can be taken
+// or avoided, so every search ends, whatever the language's functions return.
 fn Series.next_name(edit self, avoided: Set<Text>, language: Language) -> Name? {
   loop {
     name = language.legal_name(language.numbered(@stem, @next_number))
-    if name.text.is_empty() or not @made.add(name.key) {
-      _ = try @stem.pop()
-      continue
-    }
+    if name.text.is_empty() or not @made.add(name.key) { return none }
 
     @next_number += 1
     if not avoided.has(name.key) { return name }

@@ -75,7 +75,7 @@ fn six_letters(spelling: Str) -> Text { ascii_identifier(spelling).first_bytes(6
 
 test "a name is shortened to fit its number within a length limit" {
   language = Language { legalize: six_letters }
-  expect names_for(["counter1", "counter2", "counter3"], language) == "counte count_ coun_3"
+  expect names_for(["counter1", "counter2", "counter3"], language) == "counte count_ coun_2"
 
   many = names_for(List.filled(1000, "counter"), language)
   expect Set.of(many.split(' ').list()).size == 1000 and many.split(' ').all(name => name.size <= 6)
