@@ -29,7 +29,8 @@ pub fn Register.new(take reserved: Set<Text>, take fixed: List<(Name, List<Span>
 // Returns false if the name isn't available there.
 pub fn Register.grant(edit self, name: Name, spans: [Span]) -> Bool {
   if @reserved.has(name.key) { return false }
-  if @occupied.get(name.key) is some(scopes) and spans.any(span => scopes.has_any(span)) {
+  if @occupied.get(name.key) is some(scopes)
+      and spans.any(span => scopes.find_in(span) is not none) {
     return false
   }
 

@@ -5,12 +5,12 @@ test "it agrees with a plain set of numbers" (added: List<(Start, Extra)>) {
   var set = ScopeSet(), model = Set<Int>()
   for (first, extra) in added {
     span = Span { first, last: first + extra }
-    expect set.has_any(span) == model.any(scope => span.first <= scope <= span.last)
+    expect (set.find_in(span) is not none) == model.any(scope => span.first <= scope <= span.last)
     set.add(span)
     for scope in span.first..=span.last { model.add(scope) }
   }
 
   for scope in 0..30 {
-    expect set.has_any(Span { first: scope, last: scope }) == model.has(scope)
+    expect (set.find_in(Span { first: scope, last: scope }) == scope) == model.has(scope)
   }
 }
