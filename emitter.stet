@@ -16,7 +16,7 @@ part naming
 part numbering
 
 import type_parts { Nothing }
-import ./register { Name, Register }
+import ./register { Holder, Name, Register }
 import ./scope_set { Span }
 import ./writer { Writer }
 

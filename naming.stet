@@ -9,12 +9,12 @@ type Request { symbol: Symbol, first_choice: Name, spans: List<Span> }
 fn choose_names(scopes: [Scope], globals: Set<Text>, language: Language) -> Map<Symbol, Text>
     fails Problem {
   reserved = Set.of(language.reserved.map(word => language.name_key(word)))
-  var fixed = List<(Name, List<Span>)>(), requests = List<Request>()
+  var fixed = List<Holder>(), requests = List<Request>()
   var named = List<Symbol>()  // In the order of the register's holders.
   for (symbol, spans) in spans_by_symbol(scopes).into_list() {
     spelling = symbol.identity.spelling
     if symbol.identity.is_fixed {
-      fixed.push((fixed_name(symbol, reserved, language), spans))
+      fixed.push(Holder { name: fixed_name(symbol, reserved, language), is_fixed: true, spans })
       named.push(symbol)
     } else {
       requests.push(Request { symbol, first_choice: language.legal_name(spelling), spans })
@@ -23,7 +23,7 @@ fn choose_names(scopes: [Scope], globals: Set<Text>, language: Language) -> Map<
 
   off_limits = reserved.union(globals)
   var numbering = Numbering.new(off_limits)
-  for (name, _) in fixed { numbering.avoid(name) }
+  for holder in fixed { numbering.avoid(holder.name) }
   for request in requests { numbering.avoid(request.first_choice) }
 
   var register = Register.new(off_limits, fixed)

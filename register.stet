@@ -13,25 +13,56 @@ pub type Register {
   pub readonly holders: List<Holder> = [],
   occupied: Map<Text, ScopeSet> = Map(),  // The spans of all the holders of each key.
 }
-
-// Starts with the fixed names, which can't give way.
-pub fn Register.new(take reserved: Set<Text>, take fixed: List<(Name, List<Span>)>) -> Register {
-  var register = Register { reserved }
-  for (name, spans) in take fixed {
-    occupy(edit register.occupied, name.key, spans)
-    register.holders.push(Holder { name, is_fixed: true, spans })
+  // No scope sees two symbols with the same name, unless both are fixed.
+  claim every i, a in @holders {
+    every j, b in @holders {
+      if i != j and a.name.key == b.name.key and not (a.is_fixed and b.is_fixed) {
+        every scope: Int { not (covers(a.spans, scope) and covers(b.spans, scope)) }
+      }
+    }
+  }
+  claim every holder in @holders { holder.is_fixed or not @reserved.has(holder.name.key) }
+  claim every key: Text {
+    every scope: Int {
+      is_occupied(@occupied, key, scope) == is_held(@holders, key, scope)
+    }
   }
 
-  register
+// Starts with the fixed names, which can't give way.
+pub fn Register.new(take reserved: Set<Text>, fixed: [Holder]) -> Register {
+  require fixed.all(holder => holder.is_fixed)
+  claim result.holders == fixed and result.reserved == old reserved
+
+  var occupied = Map<Text, ScopeSet>()
+  for index, holder in fixed {
+    invariant every key: Text {
+      every scope: Int {
+        is_occupied(occupied, key, scope) == is_held(fixed[..index], key, scope)
+      }
+    }
+
+    occupy(edit occupied, holder.name.key, holder.spans)
+  }
+
+  Register { reserved, holders: fixed, occupied }
 }
 
 // Gives a generated name to a symbol that's seen in `spans`, and adds that to the end of `holders`.
 // Returns false if the name isn't available there.
 pub fn Register.grant(edit self, name: Name, spans: [Span]) -> Bool {
+  // A name is refused only for a reason.
+  claim result
+    or @reserved.has(name.key)
+    or any scope: Int { covers(spans, scope) and is_held(@holders, name.key, scope) }
+  claim @holders
+    == if result { old @holders + [Holder { name, is_fixed: false, spans }] } else { old @holders }
+  claim identical(@reserved, old @reserved)
+
   if @reserved.has(name.key) { return false }
-  if @occupied.get(name.key) is some(scopes)
-      and spans.any(span => scopes.find_in(span) is not none) {
-    return false
+  if @occupied.get(name.key) is some(scopes) {
+    for span in spans {
+      if scopes.find_in(span) is not none { return false }
+    }
   }
 
   occupy(edit @occupied, name.key, spans)
@@ -40,6 +71,31 @@ pub fn Register.grant(edit self, name: Name, spans: [Span]) -> Bool {
 }
 
 fn occupy(edit occupied: Map<Text, ScopeSet>, key: Str, spans: [Span]) {
+  claim every other: Text {
+    every scope: Int {
+      is_occupied(occupied, other, scope)
+        == (is_occupied(old occupied, other, scope) or (other == key and covers(spans, scope)))
+    }
+  }
+
   edit scopes = occupied.get_or_insert(key, ScopeSet())
-  for span in spans { scopes.add(span) }
+  for index, span in spans {
+    invariant every scope: Int {
+      scopes.has(scope) == (is_occupied(old occupied, key, scope) or covers(spans[..index], scope))
+    }
+
+    scopes.add(span)
+  }
+}
+
+spec fn covers(spans: [Span], scope: Int) -> Bool {
+  any span in spans { span.first <= scope <= span.last }
+}
+
+spec fn is_held(holders: [Holder], key: Str, scope: Int) -> Bool {
+  any holder in holders { holder.name.key == key and covers(holder.spans, scope) }
+}
+
+spec fn is_occupied(occupied: Map<Text, ScopeSet>, key: Str, scope: Int) -> Bool {
+  occupied.get(key) is some(scopes) and scopes.has(scope)
 }
