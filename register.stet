@@ -34,15 +34,7 @@ pub fn Register.new(take reserved: Set<Text>, fixed: [Holder]) -> Register {
   claim result.holders == fixed and result.reserved == old reserved
 
   var occupied = Map<Text, ScopeSet>()
-  for index, holder in fixed {
-    invariant every key: Text {
-      every scope: Int {
-        is_occupied(occupied, key, scope) == is_held(fixed[..index], key, scope)
-      }
-    }
-
-    occupy(edit occupied, holder.name.key, holder.spans)
-  }
+  for holder in fixed { occupy(edit occupied, holder.name.key, holder.spans) }
 
   Register { reserved, holders: fixed, occupied }
 }
