@@ -29,7 +29,7 @@ pub fn imported_fixed(take module: Text, name: Str) -> Symbol {
 // such mark, they come first.
 pub fn imports() -> Fragment { Fragment.of([:imports]) }
 
-// Refers to a symbol without writing it, as when raw text needs something to be imported.
+// Refers to a symbol without writing it, as when raw text needs an `imported_fixed` name.
 pub fn mention(symbol: Symbol) -> Fragment { Fragment.of([:reference(symbol)]) }
 
 // Returns the imported symbols that are used. They're sorted, so that moving a use of one doesn't

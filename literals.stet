@@ -41,7 +41,8 @@ pub Fragment is FromLiteral<any record of ToFragment> {
   }
 }
 
-// The pieces that come before, between and after a literal's interpolations.
+// The pieces that come before, between and after a literal's interpolations. Only the compiler
+// needs this type.
 pub type Template { runs: List<List<Piece>> }
 
 const blanks = ascii_set(" \t")

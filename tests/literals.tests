@@ -1,4 +1,4 @@
-import emitter { Fragment, code, indent, lines, verbatim }
+import emitter { Fragment, ToFragment, code, indent, lines, verbatim }
 import ./helpers { render }
 
 test "a literal takes fragments, text and integers" {
@@ -42,4 +42,19 @@ test "a margin is kept for text that follows an empty interpolation" {
 test "spaces that start a literal are plain text in the middle of a line" {
   tail = code(" + {code("b\nc")}")
   expect render("a{tail}") == "a + b\nc"
+}
+
+type FieldType = number | list_of(FieldType)
+
+FieldType is ToFragment {
+  fn to_fragment(self) -> Fragment {
+    match self {
+      :number => "number"
+      :list_of(item) => "Array<{item}>"
+    }
+  }
+}
+
+test "a caller's own type can be interpolated" {
+  expect render("x: {FieldType.list_of(:list_of(:number))}") == "x: Array<Array<number>>"
 }

@@ -1,5 +1,5 @@
 import emitter {
-  Emitter, Fragment, Language, ascii_identifier, declare, ignoring_case, join, scope,
+  Emitter, Fragment, Language, Symbol, ascii_identifier, declare, ignoring_case, join, scope,
 }
 import ./helpers { plain, text_of }
 
@@ -101,4 +101,18 @@ test "many symbols can want one name, side by side or nested" {
   for _ in 0..5000 { nest = scope("{declare(out.symbol("t"))} {nest}") }
   expect text_of(out, nest).ends_with(" t_4999 t_5000 ")
   expect names_for(List.filled(5000, "t")).ends_with(" t_4999 t_5000")
+}
+
+test "ascii_identifier makes any text legal, and leaves a legal name alone" (spelling: Text) {
+  name = ascii_identifier(spelling)
+  expect not name.is_empty() and not name[0].is_digit()
+  expect name.bytes.all(b => b is 'a'..='z' | 'A'..='Z' | '0'..='9' | '_')
+  expect ascii_identifier(name) == name
+}
+
+test "symbols are told apart by identity, and can be keys" {
+  var out = Emitter()
+  first = out.symbol("x")
+  second = out.symbol("x")
+  expect Set.of<Symbol>([first, second, first]).size == 2
 }

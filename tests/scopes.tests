@@ -1,4 +1,6 @@
-import emitter { Emitter, Language, declare, declare_outside, ignoring_case, member, scope }
+import emitter {
+  Emitter, Language, Problem, declare, declare_outside, ignoring_case, member, scope,
+}
 import ./helpers { plain, text_of }
 
 test "a symbol is seen throughout its scope, and in the scopes inside" {
@@ -85,4 +87,8 @@ test "a language can ignore case" {
   expect text_of(out, "{lower} {upper} {keyword}") == "id ID IF"
   expect out.render("{lower} {upper}", language) fails :clashing_names("ID")
   expect out.render(keyword, language) fails :reserved_name("IF")
+}
+
+test "a problem's message names what it's about" {
+  expect "{Problem.out_of_scope("x")}" == "`x` is used outside any scope that declares it"
 }
