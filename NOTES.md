@@ -13,3 +13,13 @@
 5. The imports are exactly those that the output uses, each once.
 6. Clashing fixed names, a reference out of scope or an unfilled section give an error and no text.
 7. My text comes out as I wrote it, apart from indentation.
+
+## Other rules
+- A global that's used anywhere in a file keeps every generated name in that file from having its spelling.
+- A fixed symbol whose name is illegal or reserved is an error. Globals and the names in raw text aren't symbols, and may be either.
+- A symbol may be declared in several scopes, and has one name in all of them. Declaring it where it's already in scope is an error, and so is declaring an import.
+- A section may be placed more than once. One that contains itself is an error.
+- Imports are declared in the scope that holds `imports()`, and a second `imports()` in a file is an error.
+- Asking for one import with two preferred aliases, or as both fixed and not, makes two symbols, and each is imported.
+- Each render chooses its names afresh, so a symbol may have different names in two files.
+- An empty line is never indented, and no line break is added at the end of the output.
