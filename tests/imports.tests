@@ -1,6 +1,6 @@
 import emitter {
-  Emitter, Language, code, declare, imported, imported_fixed, imported_module, imports, mention,
-  raw, scope,
+  Emitter, Language, code, declare, declare_outside, imported, imported_fixed, imported_module,
+  imports, member, mention, raw, scope,
 }
 import ./helpers { plain, text_of }
 
@@ -31,6 +31,12 @@ test "imports of one name get aliases, whichever is used first" {
   header = "use a.parse as parse\nuse b.parse as parse_2\n"
   expect text_of(Emitter(), "{a} {b}") == header + "parse parse_2"
   expect text_of(Emitter(), "{b} {a}") == header + "parse_2 parse"
+}
+
+test "one import with two aliases is listed in their order, whichever is used first" {
+  first = imported("a", "x", "p")
+  second = imported("a", "x", "q")
+  expect text_of(Emitter(), "{second} {first}") == "use a.x as p\nuse a.x as q\nq p"
 }
 
 test "an import gives way to the file's declarations, and locals give way to it" {
@@ -67,6 +73,10 @@ test "raw text can bring in an import" {
   expect text_of(Emitter(), file) == "use stdio.puts as puts\nputs()"
 }
 
+test "an import that's only written as a member is imported" {
+  expect text_of(Emitter(), "a.{member(imported("m", "x"))}") == "use m.x as x\na.x"
+}
+
 test "imports can be placed, and belong to the scope of their place" {
   x = imported("a", "x")
   inner = scope("mod\n  {imports()}\n  {x} {imported("b", "y")}")
@@ -75,9 +85,18 @@ test "imports can be placed, and belong to the scope of their place" {
   expect text_of(Emitter(), "[{imports()}]") == "[]"
 }
 
+test "imports that are placed in a later or a deeper scope belong to that one" {
+  x = imported("a", "x")
+  place = scope("{imports()} {x}")
+  expect text_of(Emitter(), "{scope("-")} {place}") == "- use a.x as x x"
+  expect text_of(Emitter(), "{scope("{x}")} {place}") fails :out_of_scope("x")
+  expect text_of(Emitter(), scope("{place} {x}")) fails :out_of_scope("x")
+}
+
 test "misuses of imports are errors" {
   x = imported("a", "x")
   expect text_of(Emitter(), "{imports()} {imports()}") fails :imports_placed_twice
   expect text_of(Emitter(), scope(declare(x))) fails :declared_import("x")
+  expect text_of(Emitter(), scope(declare_outside(x))) fails :declared_import("x")
   expect Emitter().render("{x}", Language {}) fails :no_import_format("a")
 }

@@ -22,6 +22,13 @@ test "a renamed symbol never takes the spelling that another prefers" {
   expect names_for(["a-b", "a_b"]) == "a_b_2 a_b"
 }
 
+test "a numbered name is never a fixed name, even one in a scope that it can't see" {
+  var out = Emitter()
+  fixed = scope(declare(out.fixed_symbol("x_2")))
+  pair = scope("{declare(out.symbol("x"))} {declare(out.symbol("x"))}")
+  expect text_of(out, "{fixed} {pair}") == "x_2 x x_3"
+}
+
 test "a symbol has the same name everywhere, which the caller can ask for" {
   var out = Emitter()
   first = out.symbol("x")
@@ -71,6 +78,15 @@ test "names that differ only in case collide if the language ignores it" {
   expect names_for(["id", "ID", "Id", "IF"], language) == "id ID_2 Id_3 IF_2"
 }
 
+test "a reserved word is reserved in any case if the language ignores it" {
+  var out = Emitter()
+  language = Language { reserved: ["SELECT", "X_2"], name_key: ignoring_case }
+  expect names_for(["select", "Select", "x", "x"], language) == "select_2 Select_3 x x_3"
+
+  keyword = declare(out.fixed_symbol("select"))
+  expect out.render(keyword, language) fails :reserved_name("select")
+}
+
 fn six_letters(spelling: Str) -> Text { ascii_identifier(spelling).first_bytes(6) }
 
 test "a name is shortened to fit its number within a length limit" {
@@ -94,6 +110,20 @@ test "running out of names is an error" {
   language = Language { legalize: letters_only }
   expect names_for(["x", "x"], language) fails :no_legal_name("x")
   expect names_for(["42"], language) fails :no_legal_name("42")
+}
+
+fn empty_unless_letters(spelling: Str) -> Text {
+  if spelling.bytes.all(b => b.is_letter()) { spelling } else { "" }
+}
+
+test "empty text is never a name, even if legalize returns it" {
+  var out = Emitter()
+  language = Language { legalize: empty_unless_letters }
+  expect names_for(["x", "x"], language) fails :no_legal_name("x")
+  expect names_for([""], language) fails :no_legal_name("")
+
+  nameless = declare(out.fixed_symbol(""))
+  expect out.render(nameless, language) fails :illegal_name("")
 }
 
 test "many symbols can want one name, side by side or nested" {

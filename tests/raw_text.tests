@@ -16,6 +16,14 @@ test "a generated name doesn't capture a name that raw text uses" {
   expect text_of(out, "{log} {scope(call)}") == "log_3 log(log_2)"
 }
 
+test "every name that raw text declares or uses is avoided" {
+  var out = Emitter()
+  name = each("a", "b", "c", "d", "e")
+  snippet = raw("…", declares: ["a", "b", "c"], uses: ["d", "e"])
+  generated = declare(out.symbol(name))
+  expect text_of(out, "{generated} {snippet}") == "{name}_2 …"
+}
+
 test "raw text can use a fixed name, which then isn't global" {
   var out = Emitter()
   method = scope("{declare(out.fixed_symbol("self"))} {scope(raw("self.a", uses: ["self"]))}")
