@@ -48,7 +48,7 @@ fn gather_imports(pieces: [read Piece]) -> List<Symbol> fails Problem {
 
   used.into_list().sorted_by(symbol => {
     each = symbol.to_import(symbol.identity.spelling)
-    (each.module, each.name else "", each.alias, symbol.identity.is_fixed)
+    (each.module, each.name is not none, each.name else "", each.alias, symbol.identity.is_fixed)
   })
 }
 

@@ -39,6 +39,12 @@ test "one import with two aliases is listed in their order, whichever is used fi
   expect text_of(Emitter(), "{second} {first}") == "use a.x as p\nuse a.x as q\nq p"
 }
 
+test "a whole module comes before its names, even an empty one, whichever is used first" {
+  whole = imported_module("a", "x")
+  nameless = imported("a", "", "x")
+  expect text_of(Emitter(), "{nameless} {whole}") == "use a.* as x\nuse a. as x_2\nx_2 x"
+}
+
 test "an import gives way to the file's declarations, and locals give way to it" {
   var out = Emitter()
   get = imported("http", "get")

@@ -1,22 +1,28 @@
 // Random programs for the tests of the rules. They use few spellings, so most names collide.
 
 import emitter {
-  Emitter, Fragment, Section, Symbol, code, declare, global, imported, imported_fixed, indent, raw,
-  scope,
+  Emitter, Fragment, Section, Symbol, code, declare, declare_outside, global, imported,
+  imported_fixed, imported_module, imports, indent, member, mention, raw, scope,
 }
 import random
 
-pub data Thing { symbol: Symbol, spelling: Text, is_fixed: Bool, module: Text? = none }
+pub data Thing { symbol: Symbol, spelling: Text, is_fixed: Bool, source: Source? = none }
+
+// Where an import comes from. It has no name if it's the whole module.
+pub data Source { module: Text, name: Text? }
 
 // The numbers are positions in `Program.things`.
 pub type Action =
   | declares(Int)
+  | declares_outside(Int)
   | refers(Int)
-  | raw_declares(Text)
-  | raw_uses(Text)
+  | mentions(Int)
+  | names_member(Int)
+  | raw_text(declares: List<Text>, uses: List<Text>)
   | uses_global(Text)
+  | places_imports
 
-// Each event writes one word. Its path lists the scopes that it's in, outermost first.
+// Each event writes one line. Its path lists the scopes that it's in, outermost first.
 pub data Event { action: Action, path: List<Int> }
 
 // `deferred` has the same parts as `in_place`, but some are in sections that were filled later.
@@ -33,13 +39,16 @@ const fixed_spellings: List<Text> = ["x", "X", "x_2", "x_3", "y", "if_2", "z", "
 
 type Builder {
   rng: random.Rng,
+  is_careless: Bool,
   program: Program = Program {},
   scope_count: Int = 0,
   later: List<(Section, Fragment)> = [],
 }
 
 pub fn random_program(seed: u64) -> Program {
-  var builder = Builder { rng: random.new(seed) }
+  var rng = random.new(seed)
+  is_careless = rng.below(3) == 0
+  var builder = Builder { rng, is_careless }
   (in_place, deferred) = builder.block([], [])
   builder.rng.shuffle(edit builder.later)
   for (section, content) in builder.later { builder.program.out.fill(section, content) }
@@ -55,10 +64,10 @@ fn Builder.block(edit self, path: [Int], known: [Int]) -> (Fragment, Fragment) {
       (body, deferred_body) = @block(copy path + [@scope_count], visible)
       (scope(indent(body)), scope(indent(deferred_body)))
     } else {
-      action = @action(visible)
-      if action is :declares(thing) { visible.push(thing) }
+      action = @action(visible, is_nested: not path.is_empty())
+      if action is :declares(thing) | :declares_outside(thing) { visible.push(thing) }
       @program.events.push(Event { action, path })
-      line = code(" {@word(action)}\n")
+      line = code("- {@word(action)}\n")
       (line, line)
     }
 
@@ -69,20 +78,35 @@ fn Builder.block(edit self, path: [Int], known: [Int]) -> (Fragment, Fragment) {
   (in_place, deferred)
 }
 
-// A few actions pick any thing at all, which is often a mistake.
-fn Builder.action(edit self, visible: [Int]) -> Action {
+// A careless program has a few actions that pick any thing at all, which is often a mistake.
+fn Builder.action(edit self, visible: [Int], is_nested: Bool) -> Action {
   count = @program.things.size
-  match @rng.below(40) {
-    0 if count > 0 => :declares(@rng.below(count))
-    1 if count > 0 => :refers(@rng.below(count))
-    2 => :raw_declares(@pick(fixed_spellings))
-    3 => :raw_uses(@pick(fixed_spellings))
-    4 => :uses_global(@pick(fixed_spellings))
-    5..=8 => :declares(@new_thing(is_fixed: true))
-    9..=12 => :refers(@new_import())
-    13..=22 if visible.size > 0 => :refers(visible[@rng.below(visible.size)])
+  may_pick_any = @is_careless and count > 0
+  match @rng.below(60) {
+    0..=1 if may_pick_any => :declares(@rng.below(count))
+    2 if may_pick_any => :declares_outside(@rng.below(count))
+    3 if may_pick_any => :refers(@rng.below(count))
+    4 if may_pick_any => :mentions(@rng.below(count))
+    5 if @is_careless => :names_member(@new_thing(is_fixed: false))
+    6 if count > 0 => :names_member(@rng.below(count))
+    7 => :uses_global(@pick(fixed_spellings))
+    8 => :places_imports
+    9..=11 => :raw_text(@raw_names(), @raw_names())
+    12..=16 => :declares(@new_thing(is_fixed: true))
+    17..=21 => :refers(@new_import())
+    22 => :mentions(@new_import())
+    23 => :names_member(@new_import())
+    24..=27 if is_nested => :declares_outside(@new_thing(is_fixed: @rng.below(4) == 0))
+    28..=39 if visible.size > 0 => :refers(visible[@rng.below(visible.size)])
+    40 if visible.size > 0 => :mentions(visible[@rng.below(visible.size)])
+    41 if @is_careless => :declares_outside(@new_import())
     else => :declares(@new_thing(is_fixed: false))
   }
+}
+
+fn Builder.raw_names(edit self) -> List<Text> {
+  count = @rng.below(3)
+  List.filled_by(count, _ => @pick(fixed_spellings))
 }
 
 fn Builder.new_thing(edit self, is_fixed: Bool) -> Int {
@@ -96,8 +120,20 @@ fn Builder.new_import(edit self) -> Int {
   is_fixed = @rng.below(5) == 0
   spelling = @pick(if is_fixed { fixed_spellings } else { spellings })
   module = @pick(["a", "b"])
-  symbol = if is_fixed { imported_fixed(module, spelling) } else { imported(module, spelling) }
-  @position_of(Thing { symbol, spelling, is_fixed, module })
+  name: Text? = match @rng.below(4) {
+    0 if not is_fixed => none
+    1 if not is_fixed => @pick(spellings)
+    else => spelling
+  }
+
+  symbol = match name {
+    none => imported_module(module, spelling)
+    some(exported) if is_fixed => imported_fixed(module, exported)
+    some(exported) if exported == spelling => imported(module, exported)
+    some(exported) => imported(module, exported, preferred: spelling)
+  }
+
+  @position_of(Thing { symbol, spelling, is_fixed, source: Source { module, name } })
 }
 
 fn Builder.position_of(edit self, take thing: Thing) -> Int {
@@ -112,9 +148,12 @@ fn Builder.word(self, action: Action) -> Fragment {
   match action {
     :declares(thing) => declare(@program.things[thing].symbol)
     :refers(thing) => "{@program.things[thing].symbol}"
-    :raw_declares(name) => raw(name, declares: [name])
-    :raw_uses(name) => raw(name, uses: [name])
+    :declares_outside(thing) => declare_outside(@program.things[thing].symbol)
+    :mentions(thing) => mention(@program.things[thing].symbol)
+    :names_member(thing) => member(@program.things[thing].symbol)
+    :raw_text(declares, uses) => raw("raw", declares, uses)
     :uses_global(name) => global(name)
+    :places_imports => imports()
   }
 }
 

@@ -1,8 +1,8 @@
-// Checks the rules in NOTES.md on random programs. The model reads the rendered text as the target
+// Checks the rules in NOTES.md on random programs. The model looks each name up as the target
 // language would, by brute force, and shares no code with the package.
 
-import emitter { Import, Language, ignoring_case }
-import ./programs { Program, random_program }
+import emitter { Import, Language, Problem, ignoring_case }
+import ./programs { Event, Program, Thing, random_program }
 
 // A name in a scope. It has no `thing` if raw text declares it.
 data Binding { thing: Int?, name: Text, path: List<Int>, is_fixed: Bool }
@@ -21,30 +21,52 @@ fn are_related(a: Binding, b: Binding) -> Bool {
   encloses(a.path, b.path) or encloses(b.path, a.path)
 }
 
+// In the order that they should be listed.
 fn Model.used_imports(self) -> List<Int> {
   var used = List<Int>()
   for event in @program.events {
-    if event.action is :refers(thing) and @program.things[thing].module is not none {
+    if event.action is :refers(thing) | :mentions(thing) | :names_member(thing)
+        and @program.things[thing].source is not none {
       used.push_unique(thing)
     }
   }
 
-  used
+  used.sorted_by(index => {
+    thing = @program.things[index]
+    source = thing.source else panic("it's an import")
+    name: List<Text> = if source.name is some(exported) { [exported] } else { [] }
+    (source.module, name, thing.spelling, thing.is_fixed)
+  })
+}
+
+fn Model.import_places(self) -> List<Event> {
+  @program.events.filter(event => event.action is :places_imports)
+}
+
+fn Model.binding(self, thing: Int, names: [Text], path: [Int]) -> Binding {
+  Binding { thing, name: names[thing], path, is_fixed: @program.things[thing].is_fixed }
 }
 
 fn Model.bindings(self, names: [Text]) -> List<Binding> {
-  things = @program.things
-  declared = @program.events.filter_map(event => match event.action {
-    :declares(thing) => {
-      Binding { thing, name: names[thing], path: event.path, is_fixed: things[thing].is_fixed }
+  var found = List<Binding>()
+  for Event { action, path } in @program.events {
+    match action {
+      :declares(thing) => found.push(@binding(thing, names, path))
+      :declares_outside(thing) if not path.is_empty() => {
+        found.push(@binding(thing, names, path[..path.size - 1]))
+      }
+      :raw_text(declares, _) => {
+        for name in declares {
+          found.push(Binding { thing: none, name, path, is_fixed: true })
+        }
+      }
+      else => {}
     }
-    :raw_declares(name) => Binding { thing: none, name, path: event.path, is_fixed: true }
-    else => none
-  })
+  }
 
-  declared + @used_imports().map(thing => {
-    Binding { thing, name: names[thing], path: [], is_fixed: things[thing].is_fixed }
-  })
+  places = @import_places()
+  import_path: [Int] = if places.first() is some(place) { place.path } else { [] }
+  found + @used_imports().map(thing => @binding(thing, names, import_path))
 }
 
 fn Model.look_up(self, bindings: [Binding], name: Str, path: [Int]) -> Binding? {
@@ -52,33 +74,77 @@ fn Model.look_up(self, bindings: [Binding], name: Str, path: [Int]) -> Binding? 
   found.max_by(each => each.path.size)
 }
 
-fn Model.has_name(self, bindings: [Binding], name: Str) -> Bool {
-  bindings.any(each => @is_same(each.name, name))
+fn Model.is_generated(self, bindings: [Binding], name: Str) -> Bool {
+  bindings.any(each => not each.is_fixed and @is_same(each.name, name))
 }
 
-// Whether the program means what it should, when each thing has the name that's given.
-fn Model.is_sound(self, names: [Text]) -> Bool {
+// Everything that's wrong with the program, when each thing has the name that's given.
+fn Model.problems(self, names: [Text]) -> List<Problem> {
   bindings = @bindings(names)
+  var found = @binding_problems(bindings)
+  if @import_places().size > 1 { found.push(:imports_placed_twice) }
+  for event in @program.events { found.extend(@event_problems(event, bindings, names)) }
+  found
+}
+
+fn Model.is_sound(self, names: [Text]) -> Bool { @problems(names).is_empty() }
+
+fn Model.spelling(self, binding: Binding) -> Text {
+  if binding.thing is some(thing) { @program.things[thing].spelling } else { binding.name }
+}
+
+fn Model.binding_problems(self, bindings: [Binding]) -> List<Problem> {
+  var found = List<Problem>()
   for index, a in bindings {
-    if a.thing is not none and (not is_legal(a.name) or @is_same(a.name, "if")) { return false }
+    if a.thing is not none and not is_legal(a.name) { found.push(:illegal_name(a.name)) }
+    if a.thing is not none and @is_same(a.name, "if") { found.push(:reserved_name(a.name)) }
     for b in bindings[..index] {
-      if not are_related(a, b) or not @is_same(a.name, b.name) { continue }
-      is_one_thing = a.thing is not none and a.thing == b.thing
-      if is_one_thing or a.path == b.path or not a.is_fixed or not b.is_fixed { return false }
+      if not @is_same(a.name, b.name) or not are_related(a, b) { continue }
+      if a.thing is not none and a.thing == b.thing {
+        found.push(:declared_twice(@spelling(a)))
+      } else if a.path == b.path or not a.is_fixed or not b.is_fixed {
+        found.push(:clashing_names(a.name))
+      }
     }
   }
 
-  generated = bindings.filter(each => not each.is_fixed)
-  @program.events.all(event => match event.action {
-    :declares(thing) => @program.things[thing].module is none
-    :refers(thing) =>
-      @look_up(bindings, names[thing], event.path) is some(found) and found.thing == thing
-    :raw_declares(_) => true
-    :raw_uses(name) =>
-      @look_up(bindings, name, event.path)?.is_fixed else (not @has_name(generated, name))
-    :uses_global(name) =>
-      @look_up(bindings, name, event.path) is none and not @has_name(generated, name)
-  })
+  found
+}
+
+fn Model.event_problems(self, event: Event, bindings: [Binding], names: [Text]) -> List<Problem> {
+  var found = List<Problem>()
+  match event.action {
+    :declares(thing) | :declares_outside(thing) => {
+      Thing { spelling, source, .. } = @program.things[thing]
+      if source is not none { found.push(:declared_import(spelling)) }
+      if event.action is :declares_outside(_) and event.path.is_empty() {
+        found.push(:no_outer_scope(spelling))
+      }
+    }
+    :refers(thing) | :mentions(thing) => {
+      spelling = @program.things[thing].spelling
+      if not bindings.any(each => each.thing == thing and encloses(each.path, event.path)) {
+        found.push(:out_of_scope(spelling))
+      } else if @look_up(bindings, names[thing], event.path)?.thing != thing {
+        found.push(:captured(spelling))
+      }
+    }
+    :names_member(thing) => if not bindings.any(each => each.thing == thing) {
+      found.push(:out_of_scope(@program.things[thing].spelling))
+    }
+    :raw_text(_, uses) => for name in uses {
+      reaches_fixed = @look_up(bindings, name, event.path)?.is_fixed else false
+      if not reaches_fixed and @is_generated(bindings, name) { found.push(:captured(name)) }
+    }
+    :uses_global(name) => {
+      if @look_up(bindings, name, event.path) is not none or @is_generated(bindings, name) {
+        found.push(:captured(name))
+      }
+    }
+    :places_imports => {}
+  }
+
+  found
 }
 
 // No choice of names could do better than this one, where every generated name is unique.
@@ -87,23 +153,35 @@ fn Model.unique_names(self) -> List<Text> {
   List.filled_by(things.size, at => if things[at].is_fixed { things[at].spelling } else { "v{at}" })
 }
 
-// Reads each thing's name from the text, and expects the same one everywhere.
-fn Model.read_names(self, words: [Str]) -> List<Text> {
-  var names = Map<Int, Text>()
-  expect words.size == @program.events.size
-  for index, event in @program.events {
-    match event.action {
-      :declares(thing) | :refers(thing) =>
-        expect names.get_or_insert(thing, words[index]) == words[index]
-      :raw_declares(name) | :raw_uses(name) | :uses_global(name) => expect words[index] == name
+// The whole file, with each thing's name wherever that thing appears.
+fn Model.text(self, names: [Text]) -> Text {
+  import_text = @used_imports()
+    .map(thing => {
+      source = @program.things[thing].source else panic("it's an import")
+      "{source.module}.{source.name else "*"}={names[thing]};"
+    })
+    .join("")
+
+  var text = ""
+  if @import_places().is_empty() and not import_text.is_empty() { text.add("{import_text}\n") }
+  for event in @program.events {
+    word: Str = match event.action {
+      :declares(thing) | :declares_outside(thing) => names[thing]
+      :refers(thing) | :names_member(thing) => names[thing]
+      :mentions(_) => ""
+      :raw_text(_, _) => "raw"
+      :uses_global(name) => name
+      :places_imports => import_text
     }
+
+    text.add("{"    ".repeat(event.path.size)}- {word}\n")
   }
 
-  List.filled_by(@program.things.size, thing => names[thing])
+  text
 }
 
 fn format_imports(list: [Import]) -> Text {
-  list.map(each => "{each.module}.{each.name else "*"}={each.alias}").join(" ") + ";"
+  list.map(each => "{each.module}.{each.name else "*"}={each.alias};").join("")
 }
 
 fn check_rules(seed: u64, ignores_case: Bool) {
@@ -112,9 +190,9 @@ fn check_rules(seed: u64, ignores_case: Bool) {
   var language = Language { reserved: ["if"], format_imports }
   if ignores_case { language.name_key = ignoring_case }
 
-  // It fails exactly when no names would do, and sections make no difference to how.
+  // It fails exactly when no names would do, for a true reason, and sections make no difference.
   output = program.out.render(program.in_place, language) catch problem {
-    expect not model.is_sound(model.unique_names())
+    expect model.problems(model.unique_names()).has(problem)
     _ = program.out.render(program.deferred, language) catch deferred_problem {
       expect deferred_problem == problem
       return
@@ -125,13 +203,14 @@ fn check_rules(seed: u64, ignores_case: Bool) {
 
   expect program.out.render(program.deferred, language).text == output.text
 
-  (before, after) = output.text.cut(';')
-  (header, body) = if after is some(rest) { (before, rest) } else { ("", before) }
-  names = model.read_names(body.words().list())
-  expect model.is_sound(names)
+  names: List<Text> = program.things.map(thing => {
+    output.name_of(thing.symbol) else panic("each thing is in the file")
+  })
+
+  expect output.text == model.text(names)
+  expect model.problems(names) == []
 
   for index, thing in program.things {
-    expect output.name_of(thing.symbol) == names[index]
     if names[index] == thing.spelling { continue }
 
     // A symbol is renamed only if it couldn't have had its own spelling.
@@ -139,12 +218,6 @@ fn check_rules(seed: u64, ignores_case: Bool) {
     with_preferred[index] = thing.spelling
     expect not thing.is_fixed and not model.is_sound(with_preferred)
   }
-
-  expected_imports = model.used_imports().map(index => {
-    "{program.things[index].module else ""}.{program.things[index].spelling}={names[index]}"
-  })
-
-  expect header.words().map(word => "{word}").sorted() == expected_imports.sorted()
 }
 
 test "the rules hold for any program" (seed: u64, ignores_case: Bool) {
