@@ -2,7 +2,7 @@
 
 import emitter {
   Emitter, Fragment, Section, Symbol, code, declare, declare_outside, global, imported,
-  imported_fixed, imported_module, imports, indent, member, mention, raw, scope,
+  imported_fixed, imported_module, imports, indent, join, member, mention, raw, scope,
 }
 import random
 
@@ -37,45 +37,87 @@ pub data Program {
 const spellings: List<Text> = ["x", "x", "x", "X", "x_2", "x-2", "x_3", "y", "if", "if_2", ""]
 const fixed_spellings: List<Text> = ["x", "X", "x_2", "x_3", "y", "if_2", "z", "w"]
 
+// When it's deferred, a part that's written twice is one section with two places.
+type Part = line(Action) | block(List<Part>) | twice(Part)
+
 type Builder {
   rng: random.Rng,
   is_careless: Bool,
   program: Program = Program {},
   scope_count: Int = 0,
-  later: List<(Section, Fragment)> = [],
+  later: List<(Section, List<Fragment>)> = [],
 }
 
 pub fn random_program(seed: u64) -> Program {
   var rng = random.new(seed)
   is_careless = rng.below(3) == 0
   var builder = Builder { rng, is_careless }
-  (in_place, deferred) = builder.block([], [])
-  builder.rng.shuffle(edit builder.later)
-  for (section, content) in builder.later { builder.program.out.fill(section, content) }
+  parts = builder.parts(0, [])
+  for part in parts { builder.record(part, []) }
+  (in_place, deferred) = builder.sequence(parts)
+  builder.fill_sections()
   Program { ..builder.program, in_place, deferred }
 }
 
-// Returns a block in place and deferred. `known` is the things that the blocks around it declare.
-fn Builder.block(edit self, path: [Int], known: [Int]) -> (Fragment, Fragment) {
-  var in_place = Fragment(), deferred = Fragment(), visible = copy known
+// `known` is the things that the blocks around these parts declare.
+fn Builder.parts(edit self, depth: Int, known: [Int]) -> List<Part> {
+  var parts = List<Part>(), visible = copy known
   for _ in 0..@rng.below(8) {
-    (direct, indirect) = if path.size < 3 and @rng.below(4) == 0 {
-      @scope_count += 1
-      (body, deferred_body) = @block(copy path + [@scope_count], visible)
-      (scope(indent(body)), scope(indent(deferred_body)))
+    if depth < 3 and @rng.below(4) == 0 {
+      block = Part.block(@parts(depth + 1, visible))
+      parts.push(if @rng.below(6) == 0 { :twice(block) } else { block })
     } else {
-      action = @action(visible, is_nested: not path.is_empty())
+      action = @action(visible, is_nested: depth > 0)
       if action is :declares(thing) | :declares_outside(thing) { visible.push(thing) }
-      @program.events.push(Event { action, path })
+      is_repeated = action is :refers(_) and @rng.below(6) == 0
+      parts.push(if is_repeated { :twice(:line(action)) } else { :line(action) })
+    }
+  }
+
+  parts
+}
+
+fn Builder.record(edit self, part: Part, path: [Int]) {
+  match part {
+    :line(action) => @program.events.push(Event { action, path })
+    :block(parts) => {
+      @scope_count += 1
+      inner_path = copy path + [@scope_count]
+      for inner in parts { @record(inner, inner_path) }
+    }
+    :twice(inner) => for _ in 0..2 { @record(inner, path) }
+  }
+}
+
+// Returns the parts in place and deferred. Some sequences are a section that's appended to.
+fn Builder.sequence(edit self, parts: [Part]) -> (Fragment, Fragment) {
+  var in_place = Fragment(), deferred = List<Fragment>()
+  for part in parts {
+    (direct, indirect) = @fragments(part)
+    in_place.add(direct)
+    deferred.push(if @rng.below(2) == 0 { indirect } else { @defer([indirect]) })
+  }
+
+  is_section = not deferred.is_empty() and @rng.below(3) == 0
+  (in_place, if is_section { @defer(deferred) } else { join(deferred, "") })
+}
+
+fn Builder.fragments(edit self, part: Part) -> (Fragment, Fragment) {
+  match part {
+    :line(action) => {
       line = code("- {@word(action)}\n")
       (line, line)
     }
-
-    in_place.add(direct)
-    deferred.add(@maybe_defer(indirect))
+    :block(parts) => {
+      (body, deferred_body) = @sequence(parts)
+      (scope(indent(body)), scope(indent(deferred_body)))
+    }
+    :twice(inner) => {
+      (direct, indirect) = @fragments(inner)
+      section = @defer([indirect])
+      (code("{direct}{direct}"), code("{section}{section}"))
+    }
   }
-
-  (in_place, deferred)
 }
 
 // A careless program has a few actions that pick any thing at all, which is often a mistake.
@@ -157,9 +199,22 @@ fn Builder.word(self, action: Action) -> Fragment {
   }
 }
 
-fn Builder.maybe_defer(edit self, content: Fragment) -> Fragment {
-  if @rng.below(2) == 0 { return content }
+// Returns a section that will be given these contents, one after another.
+fn Builder.defer(edit self, contents: [Fragment]) -> Fragment {
   section = @program.out.section("part")
-  @later.push((section, content))
+  @later.push((section, contents))
   "{section}"
+}
+
+fn Builder.fill_sections(edit self) {
+  @rng.shuffle(edit @later)
+  for (section, contents) in @later {
+    for index, content in contents {
+      if index == 0 and @rng.below(2) == 0 {
+        @program.out.fill(section, content)
+      } else {
+        @program.out.append(section, content)
+      }
+    }
+  }
 }
