@@ -34,7 +34,7 @@ pub data Program {
   deferred: Fragment = Fragment(),
 }
 
-const spellings: List<Text> = ["x", "x", "x", "X", "x_2", "x-2", "x_3", "y", "if", "if_2", ""]
+const spellings: List<Text> = ["x", "x", "x", "X", "x_2", "x-2", "x_3", "y", "if", "if_2", "", "-"]
 const fixed_spellings: List<Text> = ["x", "X", "x_2", "x_3", "y", "if_2", "z", "w"]
 
 // When it's deferred, a part that's written twice is one section with two places.

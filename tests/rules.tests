@@ -1,19 +1,14 @@
 // Checks the rules in NOTES.md on random programs. The model looks each name up as the target
 // language would, by brute force, and shares no code with the package.
 
-import emitter { Import, Language, Problem, ignoring_case }
+import emitter { Problem }
+import ./dialects { Dialect }
 import ./programs { Event, Program, Thing, random_program }
 
 // A name in a scope. It has no `thing` if raw text declares it.
 data Binding { thing: Int?, name: Text, path: List<Int>, is_fixed: Bool }
 
-data Model { program: Program, ignores_case: Bool }
-
-fn Model.is_same(self, a: Str, b: Str) -> Bool {
-  if @ignores_case { a.equals_no_case_ascii(b) } else { a == b }
-}
-
-fn is_legal(name: Str) -> Bool { not name.is_empty() and not name.has('-') }
+data Model { program: Program, dialect: Dialect }
 
 fn encloses(outer: [Int], inner: [Int]) -> Bool { inner.first_items(outer.size) == outer }
 
@@ -70,12 +65,12 @@ fn Model.bindings(self, names: [Text]) -> List<Binding> {
 }
 
 fn Model.look_up(self, bindings: [Binding], name: Str, path: [Int]) -> Binding? {
-  found = bindings.filter(each => encloses(each.path, path) and @is_same(each.name, name))
+  found = bindings.filter(each => encloses(each.path, path) and @dialect.is_same(each.name, name))
   found.max_by(each => each.path.size)
 }
 
 fn Model.is_generated(self, bindings: [Binding], name: Str) -> Bool {
-  bindings.any(each => not each.is_fixed and @is_same(each.name, name))
+  bindings.any(each => not each.is_fixed and @dialect.is_same(each.name, name))
 }
 
 // Everything that's wrong with the program, when each thing has the name that's given.
@@ -96,10 +91,10 @@ fn Model.spelling(self, binding: Binding) -> Text {
 fn Model.binding_problems(self, bindings: [Binding]) -> List<Problem> {
   var found = List<Problem>()
   for index, a in bindings {
-    if a.thing is not none and not is_legal(a.name) { found.push(:illegal_name(a.name)) }
-    if a.thing is not none and @is_same(a.name, "if") { found.push(:reserved_name(a.name)) }
+    if a.thing is not none and not @dialect.is_legal(a.name) { found.push(:illegal_name(a.name)) }
+    if a.thing is not none and @dialect.is_reserved(a.name) { found.push(:reserved_name(a.name)) }
     for b in bindings[..index] {
-      if not @is_same(a.name, b.name) or not are_related(a, b) { continue }
+      if not @dialect.is_same(a.name, b.name) or not are_related(a, b) { continue }
       if a.thing is not none and a.thing == b.thing {
         found.push(:declared_twice(@spelling(a)))
       } else if a.path == b.path or not a.is_fixed or not b.is_fixed {
@@ -150,7 +145,9 @@ fn Model.event_problems(self, event: Event, bindings: [Binding], names: [Text]) 
 // No choice of names could do better than this one, where every generated name is unique.
 fn Model.unique_names(self) -> List<Text> {
   things = @program.things
-  List.filled_by(things.size, at => if things[at].is_fixed { things[at].spelling } else { "v{at}" })
+  List.filled_by(things.size, at => {
+    if things[at].is_fixed { things[at].spelling } else { "v{at.to_radix(36)}" }
+  })
 }
 
 // The whole file, with each thing's name wherever that thing appears.
@@ -180,15 +177,24 @@ fn Model.text(self, names: [Text]) -> Text {
   text
 }
 
-fn format_imports(list: [Import]) -> Text {
-  list.map(each => "{each.module}.{each.name else "*"}={each.alias};").join("")
+// The spellings that the file's symbols and raw declarations ask for, in their legal forms.
+fn Model.requested_names(self) -> List<Text> {
+  @bindings(@unique_names()).map(each => {
+    if each.is_fixed { each.name } else { @dialect.legal_form(@spelling(each)) }
+  })
 }
 
-fn check_rules(seed: u64, ignores_case: Bool) {
-  model = Model { program: random_program(seed), ignores_case }
+// Whether the program would still be sound if one thing were given another name.
+fn Model.could_be_named(self, names: [Text], thing: Int, name: Str) -> Bool {
+  var changed = copy names
+  changed[thing] = name
+  @is_sound(changed)
+}
+
+fn check_rules(seed: u64, dialect: Dialect) {
+  model = Model { program: random_program(seed), dialect }
   program = model.program
-  var language = Language { reserved: ["if"], format_imports }
-  if ignores_case { language.name_key = ignoring_case }
+  language = dialect.language()
 
   // It fails exactly when no names would do, for a true reason, and sections make no difference.
   output = program.out.render(program.in_place, language) catch problem {
@@ -210,28 +216,32 @@ fn check_rules(seed: u64, ignores_case: Bool) {
   expect output.text == model.text(names)
   expect model.problems(names) == []
 
+  requested = model.requested_names()
   for index, thing in program.things {
     if names[index] == thing.spelling { continue }
 
     // A symbol is renamed only if it couldn't have had its own spelling.
-    var with_preferred = copy names
-    with_preferred[index] = thing.spelling
-    expect not thing.is_fixed and not model.is_sound(with_preferred)
+    expect not thing.is_fixed and not model.could_be_named(names, index, thing.spelling)
+    legal_form = dialect.legal_form(thing.spelling)
+    if names[index] == legal_form { continue }
+
+    // It's numbered only if it couldn't have had the legal form, and takes nobody else's request.
+    expect not model.could_be_named(names, index, legal_form)
+    expect not requested.any(name => dialect.is_same(name, names[index]))
   }
 }
 
-test "the rules hold for any program" (seed: u64, ignores_case: Bool) {
-  check_rules(seed, ignores_case)
-}
+test "the rules hold for any program" (seed: u64, dialect: Dialect) { check_rules(seed, dialect) }
 
 test "the rules hold for the first two thousand programs" {
   set_time_limit(120s)
-  for seed in 0..2000 { check_rules(u64(seed), ignores_case: seed % 2 == 0) }
+  dialect = each(Dialect.all)
+  for seed in 0..2000 { check_rules(u64(seed), dialect) }
 }
 
 test "the random programs are often sound, and often not" {
-  models =
-    List.filled_by(200, seed => Model { program: random_program(u64(seed)), ignores_case: false })
+  dialect = each(Dialect.all)
+  models = List.filled_by(200, seed => Model { program: random_program(u64(seed)), dialect })
   large = models.filter(model => model.program.events.size >= 10)
   expect large.count(model => model.is_sound(model.unique_names())) >= 20
   expect large.count(model => not model.is_sound(model.unique_names())) >= 20
