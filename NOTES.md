@@ -1,6 +1,7 @@
 # Notes
 
 ## Open questions about the spec
+- **Should a symbol or section from another emitter be caught even if the caller hasn't named the emitters?** Taken as no, so `Emitter("a")` and `Emitter("b")` are told apart, and two `Emitter()` aren't. Those are equal values, and only a random id could separate them. It's a small change in `Emitter.new`, but every program that imports the package would stop building until it granted `may use Random`.
 - **Do two fixed names clash if one is in a scope inside the other's?** Taken as no, since nested functions that each have a `self` are ordinary code. It's an error only if the inner one would capture a reference to the outer one.
 - **Is a symbol in scope before its declaration?** Taken as yes, throughout its scope, as a function is in most languages. Putting declarations in the order that the target needs is the caller's job.
 - **Is it an error to leave a section unfilled if the rendered fragment doesn't hold it?** Taken as no, since nothing is missing from that text, and the section may be for another file.
@@ -21,5 +22,6 @@
 - A section may be placed more than once. One that contains itself is an error.
 - Imports are declared in the scope that holds `imports()`, and a second `imports()` in a file is an error.
 - Asking for one import with two preferred aliases, or as both fixed and not, makes two symbols, and each is imported.
+- A symbol from an emitter with another name is a symbol like any other, and may be declared and used.
 - Each render chooses its names afresh, so a symbol may have different names in two files.
 - An empty line is never indented, and no line break is added at the end of the output.

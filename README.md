@@ -14,7 +14,7 @@ fn python_imports(list: [Import]) -> Text {
 }
 
 fn main() {
-  var out = Emitter()
+  var out = Emitter("rows")
   function = out.symbol("parse-row")
   parameter = out.symbol("class")
   row = out.symbol("loads")
@@ -61,7 +61,9 @@ Where a `Fragment` is expected, a string literal is one, and `code("…")` makes
 
 **Text is never parsed.** A name that you write as plain text, such as `print`, is safe from capture only if you reserve it or write it with `global` or `raw`.
 
-`out.render(file, language)` returns an `Output`, which has the `text`, and `name_of(symbol)` for when the caller needs a name, as for a shader's uniform. Or it fails with a `Problem` (problems.stet), and returns no text. A `Language` (language.stet) has the reserved words, and your functions for making a legal identifier and formatting imports. It can also ignore case, and spell numbered names its own way. Use a symbol or a section only with the emitter that made it.
+`out.render(file, language)` returns an `Output`, which has the `text`, and `name_of(symbol)` for when the caller needs a name, as for a shader's uniform. Or it fails with a `Problem` (problems.stet), and returns no text. A `Language` (language.stet) has the reserved words, and your functions for making a legal identifier and formatting imports. It can also ignore case, and spell numbered names its own way.
+
+Use a symbol or a section only with the emitter that made it. **If a program has several emitters, give each its own name,** as in `Emitter("client")`. Then a stray symbol is out of scope, and a stray section is unfilled. Emitters with the same name or with none, and copies of one emitter, can take each other's symbols and sections for their own.
 
 ## How names are chosen
 Two symbols compete for a name if one's scope is the other's or is inside it.

@@ -21,12 +21,21 @@ import ./scope_set { Span }
 import ./writer { Writer }
 
 // Makes symbols and sections, holds what the sections are filled with, and renders fragments.
-pub type Emitter { last_id: Int = 0, contents: Map<Section, Fragment> = Map() }
+pub type Emitter {
+  name: Frozen<Text>,
+  last_number: Int = 0,
+  contents: Map<Section, Fragment> = Map(),
+}
+
+// Tells apart symbols, or sections, that are otherwise alike.
+data Id { emitter: Frozen<Text>, number: Int }
 
 // A rendered file.
 pub type Output { pub readonly text: Text, names: Map<Symbol, Text> }
 
-pub fn Emitter.new() -> Emitter { Emitter {} }
+// If a program has several emitters, give each its own name. Then one's symbols and sections are
+// never taken for another's. The name doesn't appear in the output.
+pub fn Emitter.new(take name: Text = "") -> Emitter { Emitter { name: Frozen.of(name) } }
 
 // Checks a fragment, chooses its names and writes it out as one file.
 pub fn Emitter.render(self, file: Fragment, language: Language) -> Output fails Problem {
@@ -42,9 +51,9 @@ pub fn Emitter.render(self, file: Fragment, language: Language) -> Output fails 
 // Returns the name that a symbol was given, or none if it doesn't appear in this file.
 pub fn Output.name_of(self, symbol: Symbol) -> Str? { (try @names.get(symbol))[..] }
 
-fn Emitter.next_id(edit self) -> Int {
-  @last_id += 1
-  @last_id
+fn Emitter.next_id(edit self) -> Id {
+  @last_number += 1
+  Id { emitter: @name, number: @last_number }
 }
 
 fn write(

@@ -3,14 +3,16 @@
 part of emitter
 
 // Interpolate a section where its contents belong. Use it only with the emitter that made it.
-pub type Section { id: Int, label: Text }
+pub type Section { id: Id, label: Frozen<Text> }
 
 pub Section is ToFragment {
   fn to_fragment(self) -> Fragment { Fragment.of([:section(self)]) }
 }
 
 // Reserves a new section. The label is for error messages, and needn't be unique.
-pub fn Emitter.section(edit self, take label: Text) -> Section { Section { id: @next_id(), label } }
+pub fn Emitter.section(edit self, take label: Text) -> Section {
+  Section { id: @next_id(), label: Frozen.of(label) }
+}
 
 // Gives a section its contents, which may be empty, and may hold other sections.
 pub fn Emitter.fill(edit self, section: Section, take content: Fragment) fails Problem {
@@ -21,7 +23,7 @@ pub fn Emitter.fill(edit self, section: Section, take content: Fragment) fails P
     other == section or identical(@contents.get(other), (old @contents).get(other))
   }
 
-  if @contents.has(section) { fail :already_filled(section.label) }
+  if @contents.has(section) { fail :already_filled(section.label.value) }
   @contents[section] = content
 }
 
@@ -49,8 +51,8 @@ fn flatten(fragment: Fragment, contents: Map<Section, Fragment>) -> List<read Pi
     match piece {
       :nested(inner) => stack.push(Unread { pieces: inner.pieces.value[..] })
       :section(section) => {
-        content = contents.get(section) else fail :unfilled_section(section.label)
-        if not open_sections.add(section) { fail :section_inside_itself(section.label) }
+        content = contents.get(section) else fail :unfilled_section(section.label.value)
+        if not open_sections.add(section) { fail :section_inside_itself(section.label.value) }
         stack.push(Unread { pieces: content.pieces.value[..], section })
       }
       else => flat.push(piece)

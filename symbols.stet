@@ -7,8 +7,8 @@ pub type Symbol { identity: Frozen<Identity> }
 
 data Identity { origin: Origin, spelling: Text, is_fixed: Bool }
 
-// The numbers tell apart symbols that are otherwise alike.
-type Origin = made(Int) | raw_text(Int) | imported(module: Text, name: Text?)
+// A name in raw text is told apart from others by its position in the file.
+type Origin = made(Id) | raw_text(Int) | imported(module: Text, name: Text?)
 
 fn Symbol.of(take origin: Origin, take spelling: Text, is_fixed: Bool) -> Symbol {
   Symbol { identity: Frozen.of(Identity { origin, spelling, is_fixed }) }
