@@ -14,6 +14,8 @@ part problems
 part scopes
 part naming
 part numbering
+part meaning
+part proofs/sections
 
 import type_parts { Nothing }
 import ./register { Holder, Name, Register }
@@ -39,6 +41,11 @@ pub fn Emitter.new(take name: Text = "") -> Emitter { Emitter { name: Frozen.of(
 
 // Checks a fragment, chooses its names and writes it out as one file.
 pub fn Emitter.render(self, file: Fragment, language: Language) -> Output fails Problem {
+  spec whole = expanded(file.pieces.value, SpecMap.of(@contents))
+
+  // A section that's unfilled, or inside itself, is an error.
+  claim if has_section(whole) { fails }
+
   pieces = flatten(file, @contents)
   used_imports = gather_imports(pieces)
   scopes = find_scopes(pieces, used_imports)
