@@ -16,6 +16,7 @@ part naming
 part numbering
 part meaning
 part proofs/sections
+part proofs/scopes
 
 import type_parts { Nothing }
 import ./register { Holder, Name, Register }

@@ -35,8 +35,27 @@ pub fn mention(symbol: Symbol) -> Fragment { Fragment.of([:reference(symbol)]) }
 // Returns the imported symbols that are used. They're sorted, so that moving a use of one doesn't
 // change which gets an alias.
 fn gather_imports(pieces: [read Piece]) -> List<Symbol> fails Problem {
+  claim if succeeds {
+    every symbol: Symbol { result.has(symbol) == is_used_import(pieces, symbol) }
+  }
+
+  claim if succeeds {
+    every i, a in result {
+      every j, b in result { i == j or a != b }
+    }
+  }
+
+  claim fails == any piece in pieces {
+    piece is :declaration(symbol) | :outer_declaration(symbol)
+      and symbol.identity.origin is :imported(_, _)
+  }
+
   var used = Set<Symbol>()
-  for piece in pieces {
+  for position, piece in pieces {
+    invariant every symbol: Symbol {
+      used.has(symbol) == is_used_import(pieces[..position], symbol)
+    }
+
     match piece {
       :name(symbol) | :reference(symbol) if symbol.is_imported() => used.add(symbol)
       :declaration(symbol) | :outer_declaration(symbol) if symbol.is_imported() => {

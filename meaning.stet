@@ -30,3 +30,54 @@ spec fn unnested(pieces: [Piece]) -> [Piece] {
 spec fn has_section(pieces: [Piece]) -> Bool {
   any piece in pieces { piece is :section(_) }
 }
+
+// The rest is about expanded pieces, and `at` is the position of one.
+
+// The scopes around a position, outermost first. The file is scope 0, and the others are numbered
+// in the order that they begin.
+spec fn scopes_around(pieces: [Piece], at: Int) -> [Int] {
+  claim result.size > 0
+
+  if not 0 < at <= pieces.size { return [0] }
+  before = scopes_around(pieces, at - 1)
+  match pieces[at - 1] {
+    :begin_scope => before + [pieces[..at].count(piece => piece is :begin_scope)]
+    :end_scope if before.size > 1 => before[..before.size - 1]
+    else => before
+  }
+}
+
+spec fn nearest_scope(pieces: [Piece], at: Int) -> Int {
+  around = scopes_around(pieces, at)
+  around[around.size - 1]
+}
+
+spec fn import_scope_of(pieces: [Piece]) -> Int {
+  nearest_scope(pieces, pieces.find_where(piece => piece is :imports) else 0)
+}
+
+// Each name that raw text declares counts as a fixed symbol of its own.
+spec fn declares(pieces: [Piece], at: Int, symbol: Symbol, scope: Int) -> Bool {
+  around = scopes_around(pieces, at)
+  0 <= at < pieces.size and match pieces[at] {
+    :declaration(declared) => symbol == declared and scope == nearest_scope(pieces, at)
+    :outer_declaration(declared) =>
+      symbol == declared and around.size > 1 and scope == around[around.size - 2]
+    :raw_declaration(name) => symbol.identity.origin is :raw_text(position)
+      and position == at
+      and symbol.identity.spelling == name
+      and symbol.identity.is_fixed
+      and scope == nearest_scope(pieces, at)
+    else => false
+  }
+}
+
+spec fn is_used_import(pieces: [Piece], symbol: Symbol) -> Bool {
+  symbol.identity.origin is :imported(_, _)
+    and any piece in pieces { piece is :name(used) | :reference(used) and used == symbol }
+}
+
+spec fn is_declared_in(pieces: [Piece], symbol: Symbol, scope: Int) -> Bool {
+  (any at in 0..pieces.size { declares(pieces, at, symbol, scope) })
+    or (is_used_import(pieces, symbol) and scope == import_scope_of(pieces))
+}

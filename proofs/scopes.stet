@@ -1,0 +1,104 @@
+// Ties the list that `find_scopes` makes to the scopes that meaning.stet reads from the pieces.
+
+part of emitter
+
+spec fn encloses(scopes: [Scope], outer: Int, inner: Int) -> Bool {
+  0 <= outer < scopes.size and outer <= inner <= scopes[outer].last_inside
+}
+
+// A scope ends no later than those around it.
+spec fn are_nested(scopes: [Scope]) -> Bool {
+  every outer, each in scopes {
+    outer <= each.last_inside < scopes.size
+      and every inner in outer..=each.last_inside { scopes[inner].last_inside <= each.last_inside }
+  }
+}
+
+// Whether these are the scopes of these pieces, with the same ones around each position.
+spec fn has_true_spans(scopes: [Scope], pieces: [Piece]) -> Bool {
+  (every at in 0..=pieces.size {
+    every scope: Int {
+      scopes_around(pieces, at).has(scope) == encloses(scopes, scope, nearest_scope(pieces, at))
+    }
+  })
+    and every scope in 0..scopes.size {
+      any at in 0..=pieces.size { nearest_scope(pieces, at) == scope }
+    }
+}
+
+spec fn has_true_declarations(scopes: [Scope], pieces: [Piece]) -> Bool {
+  every symbol: Symbol {
+    every scope: Int {
+      is_declared_in(pieces, symbol, scope)
+        == (0 <= scope < scopes.size and scopes[scope].declared.has(symbol))
+    }
+  }
+}
+
+// Whether the scopes list the references among the first `count` pieces, and no others.
+spec fn has_true_references(scopes: [Scope], pieces: [Piece], count: Int) -> Bool {
+  every number, each in scopes {
+    (every symbol: Symbol {
+      each.referenced.has(symbol) == any at, piece in pieces {
+        at < count
+          and piece is :reference(used)
+          and used == symbol
+          and nearest_scope(pieces, at) == number
+      }
+    })
+      and (every name: Text {
+        each.raw_references.has(name) == any at, piece in pieces {
+          at < count
+            and piece is :raw_reference(used)
+            and used == name
+            and nearest_scope(pieces, at) == number
+        }
+      })
+      and (every name: Text {
+        each.global_references.has(name) == any at, piece in pieces {
+          at < count
+            and piece is :global_reference(used)
+            and used == name
+            and nearest_scope(pieces, at) == number
+        }
+      })
+  }
+}
+
+// The rest describe the list partway through, when the scopes in `open` have no end yet.
+
+spec fn are_nested_so_far(scopes: [Scope], open: [Int]) -> Bool {
+  open.size > 0
+    and open[0] == 0
+    and (every i, a in open {
+      0 <= a < scopes.size and every j, b in open { i >= j or a < b }
+    })
+    and every outer, each in scopes {
+      open.has(outer)
+        or (outer <= each.last_inside < scopes.size and every inner in outer..=each.last_inside {
+          not open.has(inner) and scopes[inner].last_inside <= each.last_inside
+        })
+    }
+}
+
+spec fn has_true_spans_so_far(scopes: [Scope], open: [Int], pieces: [Piece], count: Int) -> Bool {
+  (every at in 0..=count {
+    nearest = nearest_scope(pieces, at)
+    0 <= nearest < scopes.size and every scope: Int {
+      scopes_around(pieces, at).has(scope)
+        == if open.has(scope) { scope <= nearest } else { encloses(scopes, scope, nearest) }
+    }
+  })
+    and every scope in 0..scopes.size {
+      any at in 0..=count { nearest_scope(pieces, at) == scope }
+    }
+}
+
+spec fn has_declarations_so_far(scopes: [Scope], pieces: [Piece], count: Int) -> Bool {
+  every symbol: Symbol {
+    every scope: Int {
+      (any at in 0..count { declares(pieces, at, symbol, scope) })
+        == (0 <= scope < scopes.size and scopes[scope].declared.has(symbol))
+    }
+  }
+}
