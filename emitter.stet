@@ -12,11 +12,13 @@ part imports
 part language
 part problems
 part scopes
+part references
 part naming
 part numbering
 part meaning
 part proofs/sections
 part proofs/scopes
+part proofs/references
 
 import type_parts { Nothing }
 import ./register { Holder, Name, Register }

@@ -81,3 +81,16 @@ spec fn is_declared_in(pieces: [Piece], symbol: Symbol, scope: Int) -> Bool {
   (any at in 0..pieces.size { declares(pieces, at, symbol, scope) })
     or (is_used_import(pieces, symbol) and scope == import_scope_of(pieces))
 }
+
+spec fn is_fixed_as(symbol: Symbol, key: Str, language: Language) -> Bool {
+  symbol.identity.is_fixed and language.name_key(symbol.identity.spelling) == key
+}
+
+// Whether two symbols have fixed names that are the same to the target language.
+spec fn clash(a: Symbol, b: Symbol, language: Language) -> Bool {
+  a.identity.is_fixed and is_fixed_as(b, language.name_key(a.identity.spelling), language)
+}
+
+spec fn has_key(names: [Text], key: Str, language: Language) -> Bool {
+  any name in names { language.name_key(name) == key }
+}

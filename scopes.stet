@@ -1,4 +1,4 @@
-// Finds the scopes in the output, and checks that each reference reaches the symbol that it means.
+// Finds the scopes in the output, and what each one declares and refers to.
 
 part of emitter
 
@@ -68,70 +68,3 @@ fn find_scopes(pieces: [read Piece], used_imports: [Symbol]) -> List<Scope> fail
   scopes[import_scope else 0].declared.extend(used_imports)
   scopes
 }
-
-// What can be seen from one scope.
-type Visible {
-  symbols: Set<Symbol> = Set(),
-  fixed: Map<Text, List<FixedDeclaration>> = Map(),  // By the name's key, with the innermost last.
-}
-
-type FixedDeclaration { symbol: Symbol, scope: Int }
-
-// Returns the keys of the global names that are used, which are those from outside the file.
-fn check_scopes(scopes: [Scope], language: Language) -> Set<Text> fails Problem {
-  var visible = Visible {}, open = List<Int>(), globals = Set<Text>()
-  for number, current in scopes {
-    while open.last() is some(innermost) and scopes[innermost].last_inside < number {
-      decreases open.size
-
-      for symbol in scopes[innermost].declared { visible.forget(symbol, language) }
-      _ = open.pop()
-    }
-
-    open.push(number)
-    for symbol in current.declared { visible.declare(symbol, number, language) }
-    for symbol in current.referenced { visible.check_reference(symbol, language) }
-    for name in current.raw_references {
-      key = language.name_key(name)
-      if visible.fixed_named(key) is none { globals.add(key) }
-    }
-
-    for name in current.global_references {
-      key = language.name_key(name)
-      if visible.fixed_named(key) is not none { fail :captured(name) }
-      globals.add(key)
-    }
-  }
-
-  globals
-}
-
-fn Visible.declare(edit self, symbol: Symbol, scope: Int, language: Language) fails Problem {
-  spelling = symbol.identity.spelling
-  if not @symbols.add(symbol) { fail :declared_twice(spelling) }
-  if not symbol.identity.is_fixed { return }
-
-  edit namesakes = @fixed.get_or_insert(language.name_key(spelling), [])
-  if namesakes.last()?.scope == scope { fail :clashing_names(spelling) }
-  namesakes.push(FixedDeclaration { symbol, scope })
-}
-
-fn Visible.forget(edit self, symbol: Symbol, language: Language) {
-  @symbols.swap_remove(symbol)
-  if symbol.identity.is_fixed {
-    _ = @fixed[language.name_key(symbol.identity.spelling)].pop()
-  }
-}
-
-fn Visible.check_reference(self, symbol: Symbol, language: Language) fails Problem {
-  spelling = symbol.identity.spelling
-  if not @symbols.has(symbol) { fail :out_of_scope(spelling) }
-
-  // Generated names are chosen so that they capture nothing and nothing captures them.
-  if symbol.identity.is_fixed and @fixed_named(language.name_key(spelling)) != symbol {
-    fail :captured(spelling)
-  }
-}
-
-// Returns the fixed symbol that a name with this key would be taken to mean.
-fn Visible.fixed_named(self, key: Str) -> Symbol? { (try (try @fixed.get(key)).last()).symbol }

@@ -70,9 +70,8 @@ spec fn has_true_references(scopes: [Scope], pieces: [Piece], count: Int) -> Boo
 spec fn are_nested_so_far(scopes: [Scope], open: [Int]) -> Bool {
   open.size > 0
     and open[0] == 0
-    and (every i, a in open {
-      0 <= a < scopes.size and every j, b in open { i >= j or a < b }
-    })
+    and is_ascending(open)
+    and (every scope in open { 0 <= scope < scopes.size })
     and every outer, each in scopes {
       open.has(outer)
         or (outer <= each.last_inside < scopes.size and every inner in outer..=each.last_inside {
@@ -100,5 +99,11 @@ spec fn has_declarations_so_far(scopes: [Scope], pieces: [Piece], count: Int) ->
       (any at in 0..count { declares(pieces, at, symbol, scope) })
         == (0 <= scope < scopes.size and scopes[scope].declared.has(symbol))
     }
+  }
+}
+
+spec fn is_ascending(numbers: [Int]) -> Bool {
+  every i, a in numbers {
+    every j, b in numbers { i >= j or a < b }
   }
 }
