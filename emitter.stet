@@ -19,9 +19,10 @@ part meaning
 part proofs/sections
 part proofs/scopes
 part proofs/references
+part proofs/naming
 
 import type_parts { Nothing }
-import ./register { Holder, Name, Register }
+import ./register { Holder, Name, Register, covers }
 import ./scope_set { Span }
 import ./writer { Writer }
 

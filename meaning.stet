@@ -94,3 +94,32 @@ spec fn clash(a: Symbol, b: Symbol, language: Language) -> Bool {
 spec fn has_key(names: [Text], key: Str, language: Language) -> Bool {
   any name in names { language.name_key(name) == key }
 }
+
+// Whatever `legalize` returns is legal, unless it's empty.
+spec fn is_legal(name: Str, language: Language) -> Bool {
+  not name.is_empty() and any spelling: Text { legalizes_to(spelling, name, language) }
+}
+
+spec fn legalizes_to(spelling: Str, name: Str, language: Language) -> Bool {
+  language.legalize(spelling) == name
+}
+
+spec fn is_reserved(name: Str, language: Language) -> Bool {
+  has_key(language.reserved, language.name_key(name), language)
+}
+
+spec fn is_spelled_legally(symbol: Symbol, language: Language) -> Bool {
+  spelling = symbol.identity.spelling
+  not spelling.is_empty() and language.legalize(spelling) == spelling
+}
+
+spec fn is_raw(symbol: Symbol) -> Bool {
+  symbol.identity.is_fixed and symbol.identity.origin is :raw_text(_)
+}
+
+spec fn has_bad_fixed_name(symbol: Symbol, language: Language) -> Bool {
+  symbol.identity.is_fixed
+    and not is_raw(symbol)
+    and (not is_spelled_legally(symbol, language)
+      or is_reserved(symbol.identity.spelling, language))
+}

@@ -6,46 +6,113 @@ part of emitter
 // A symbol that's waiting for a generated name.
 type Request { symbol: Symbol, first_choice: Name, spans: List<Span> }
 
+// The names that have been given so far. `symbols` is in the order of the register's holders.
+type Named { register: Register, symbols: List<Symbol> }
+
 fn choose_names(scopes: [Scope], globals: Set<Text>, language: Language) -> Map<Symbol, Text>
     fails Problem {
+  claim if succeeds { gives_good_names(result, scopes, globals, language) }
+  claim if succeeds { shadows_nothing(result, scopes, language) }
+  claim if succeeds { keeps_spellings(result, scopes, globals, language) }
+  claim if fails problem {
+    problem is :no_legal_name(_) or any symbol: Symbol {
+      is_listed(scopes, symbol) and has_bad_fixed_name(symbol, language)
+    }
+  }
+
+  var (named, requests) = name_fixed_symbols(scopes, globals, language)
+  proof are_requested(named, requests, scopes, language)
+  var numbering = Numbering.new(named.register.reserved)
+  for holder in named.register.holders { numbering.avoid(holder.name) }
+  for request in requests { numbering.avoid(request.first_choice) }
+
+  // Spellings that were legal already go first, so that `a-b` doesn't take the name of `a_b`.
+  waiting = named.grant_first_choices(requests, is_exact_round: true, proof_only(scopes), language)
+  spec after_exact_round = named
+  unlucky = named.grant_first_choices(waiting, is_exact_round: false, proof_only(scopes), language)
+  for done, request in unlucky {
+    invariant named.accounts_for(unlucky[done..], scopes, language)
+      and named.extends(after_exact_round)
+    invariant numbering.has_legal_names(language)
+
+    if not numbering.grant(edit named.register, request, language) {
+      fail :no_legal_name(request.symbol.identity.spelling)
+    }
+
+    named.symbols.push(request.symbol)
+  }
+
+  names = named.by_symbol()
+  proof names_are_good(named, names, scopes, globals, language)
+  proof spellings_are_kept(after_exact_round, named, names, scopes, globals, language)
+  names
+}
+
+// Also returns a request for each of the other symbols.
+fn name_fixed_symbols(
+  scopes: [Scope],
+  globals: Set<Text>,
+  language: Language,
+) -> (Named, List<Request>) fails Problem {
+  claim if succeeds {
+    result.0.accounts_for(result.1, scopes, language) and result.0.reserves(globals, language)
+  }
+
+  claim if succeeds {
+    every symbol in result.0.symbols { symbol.identity.is_fixed }
+  }
+
+  claim if fails {
+    any symbol: Symbol {
+      is_listed(scopes, symbol) and has_bad_fixed_name(symbol, language)
+    }
+  }
+
   reserved = Set.of(language.reserved.map(word => language.name_key(word)))
-  var fixed = List<Holder>(), requests = List<Request>()
-  var named = List<Symbol>()  // In the order of the register's holders.
-  for (symbol, spans) in spans_by_symbol(scopes).into_list() {
+  var fixed = List<Holder>(), symbols = List<Symbol>(), requests = List<Request>()
+  declared = spans_by_symbol(scopes).into_list()
+  prove every symbol: Symbol {
+    is_listed(scopes, symbol) == any entry in declared { entry.0 == symbol }
+  }
+
+  prove every i, a in declared {
+    every j, b in declared { i == j or a.0 != b.0 }
+  }
+
+  prove every entry in declared { are_spans_of(entry.1, entry.0, scopes) }
+  spec all = declared
+  for done, (symbol, spans) in take declared {
+    invariant are_holders_of(fixed, symbols, scopes, language)
+      and every holder in fixed { holder.is_fixed }
+    invariant every request in requests { is_true_request(request, scopes, language) }
+    invariant every each: Symbol {
+      tally(symbols, requests, each) == Int(any at in 0..done { all[at].0 == each })
+    }
+
     spelling = symbol.identity.spelling
     if symbol.identity.is_fixed {
       fixed.push(Holder { name: fixed_name(symbol, reserved, language), is_fixed: true, spans })
-      named.push(symbol)
+      symbols.push(symbol)
     } else {
       requests.push(Request { symbol, first_choice: language.legal_name(spelling), spans })
     }
   }
 
-  off_limits = reserved.union(globals)
-  var numbering = Numbering.new(off_limits)
-  for holder in fixed { numbering.avoid(holder.name) }
-  for request in requests { numbering.avoid(request.first_choice) }
-
-  var register = Register.new(off_limits, fixed)
-  unlucky = grant_first_choices(edit register, edit named, requests)
-  for request in unlucky {
-    if not numbering.grant(edit register, request, language) {
-      fail :no_legal_name(request.symbol.identity.spelling)
-    }
-
-    named.push(request.symbol)
-  }
-
-  var names = Map<Symbol, Text>()
-  for index, symbol in named { names[symbol] = register.holders[index].name.text }
-  names
+  (Named { register: Register.new(reserved.union(globals), fixed), symbols }, requests)
 }
 
 // Returns where each symbol can be seen. A symbol comes before those of the scopes inside its own.
 fn spans_by_symbol(scopes: [Scope]) -> Map<Symbol, List<Span>> {
+  claim every symbol: Symbol { result.has(symbol) == is_listed(scopes, symbol) }
+  claim every symbol, list in result { are_spans_of(list, symbol, scopes) }
+
   var spans = Map<Symbol, List<Span>>()
   for number, each in scopes {
-    for symbol in each.declared {
+    invariant are_spans_so_far(spans, scopes, number, [])
+
+    for done, symbol in each.declared {
+      invariant are_spans_so_far(spans, scopes, number, each.declared[..done])
+
       spans.get_or_insert(symbol, []).push(Span { first: number, last: each.last_inside })
     }
   }
@@ -54,6 +121,16 @@ fn spans_by_symbol(scopes: [Scope]) -> Map<Symbol, List<Span>> {
 }
 
 fn fixed_name(symbol: Symbol, reserved: Set<Text>, language: Language) -> Name fails Problem {
+  proved require symbol.identity.is_fixed
+  proved require every key: Text {
+    reserved.has(key) == has_key(language.reserved, key, language)
+  }
+
+  claim fails == has_bad_fixed_name(symbol, language)
+  claim if succeeds {
+    result.text == symbol.identity.spelling and result.key == language.name_key(result.text)
+  }
+
   spelling = symbol.identity.spelling
   name = Name { text: spelling, key: language.name_key(spelling) }
 
@@ -64,29 +141,82 @@ fn fixed_name(symbol: Symbol, reserved: Set<Text>, language: Language) -> Name f
   name
 }
 
-// Returns the requests that were refused, in their order. Spellings that were legal already go
-// first, so that `a-b` doesn't take the name of `a_b`.
-fn grant_first_choices(
-  edit register: Register,
-  edit named: List<Symbol>,
+// Tries either the requests whose spelling is legal already, or the others. Returns those that are
+// still waiting, in their order.
+fn Named.grant_first_choices(
+  edit self,
   take requests: List<Request>,
+  is_exact_round: Bool,
+  scopes: ProofOnly<List<Scope>>,
+  language: Language,
 ) -> List<Request> {
-  var waiting = requests
-  for is_exact_round in [true, false] {
-    waiting.retain(request => {
-      is_exact = request.first_choice.text == request.symbol.identity.spelling
-      is_granted = is_exact == is_exact_round
-        and not request.first_choice.text.is_empty()
-        and register.grant(request.first_choice, request.spans)
-      if is_granted { named.push(request.symbol) }
-      not is_granted
-    })
+  proved require @accounts_for(requests, scopes, language)
+  claim @accounts_for(result, scopes, language) and @extends(old self)
+  claim if is_exact_round {
+    every request in old requests { @has_served(request.symbol, scopes, language) }
+  }
+
+  var waiting = List<Request>()
+  for done, request in take requests {
+    invariant @accounts_for(waiting + (old requests)[done..], scopes, language)
+      and @extends(old self)
+    invariant if is_exact_round {
+      every earlier in (old requests)[..done] { @has_served(earlier.symbol, scopes, language) }
+    }
+
+    spec before = self
+    prove tally(@symbols, [request], request.symbol)
+      <= tally(@symbols, waiting + (old requests)[done..], request.symbol)
+    is_exact = request.first_choice.text == request.symbol.identity.spelling
+    is_granted = is_exact == is_exact_round and @grant_first_choice(request, scopes, language)
+    proof stays_served(before, self, scopes, language)
+    if not is_granted { waiting.push(request) }
   }
 
   waiting
 }
 
+fn Named.grant_first_choice(
+  edit self,
+  request: Request,
+  scopes: ProofOnly<List<Scope>>,
+  language: Language,
+) -> Bool {
+  proved require are_holders_of(@register.holders, @symbols, scopes, language)
+  proved require is_true_request(request, scopes, language) and not @symbols.has(request.symbol)
+  claim are_holders_of(@register.holders, @symbols, scopes, language) and @extends(old self)
+  claim @symbols == if result { old @symbols + [request.symbol] } else { old @symbols }
+  claim @has_served(request.symbol, scopes, language)
+
+  is_granted = not request.first_choice.text.is_empty()
+    and @register.grant(request.first_choice, request.spans)
+  proof if not is_granted { rival_serves(self, request, scopes, language) }
+  if is_granted { @symbols.push(request.symbol) }
+  is_granted
+}
+
+fn Named.by_symbol(self) -> Map<Symbol, Text> {
+  proved require @symbols.size == @register.holders.size
+    and every symbol: Symbol { @symbols.count_of(symbol) <= 1 }
+  claim @is_listed_by(result)
+
+  var names = Map<Symbol, Text>()
+  for index, symbol in @symbols {
+    invariant every each: Symbol { names.has(each) == @symbols[..index].has(each) }
+    invariant every at in 0..index { names.get(@symbols[at]) == @register.holders[at].name.text }
+
+    names[symbol] = @register.holders[index].name.text
+  }
+
+  names
+}
+
 fn Language.legal_name(self, spelling: Str) -> Name {
+  claim result.text == @legalize(spelling) and result.key == @name_key(result.text)
+  claim result.text.is_empty() or is_legal_name(result, self)
+
   text = @legalize(spelling)
+  prove legalizes_to(spelling, text, self)
+  prove text.is_empty() or is_legal(text, self)
   Name { key: @name_key(text), text }
 }

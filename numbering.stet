@@ -37,9 +37,18 @@ fn Numbering.grant(
   request: Request,
   language: Language,
 ) -> Bool {
+  proved require @has_legal_names(language)
+  claim @has_legal_names(language) and identical(register.reserved, old register.reserved)
+  claim if result {
+    has_one_more(register.holders, old register.holders, request.spans, language)
+  }
+
   var stem = request.first_choice.text
   loop {
     decreases stem.size
+    invariant @has_legal_names(language)
+    invariant register.holders == old register.holders
+      and identical(register.reserved, old register.reserved)
 
     edit series = @series.get_or_insert_by(stem, () => Series.new(stem, language))
     if series.grant(edit register, request.spans, @avoided, language) { return true }
@@ -58,8 +67,20 @@ fn Series.grant(
   avoided: Set<Text>,
   language: Language,
 ) -> Bool {
+  proved require @has_legal_names(language)
+  claim @has_legal_names(language) and identical(register.reserved, old register.reserved)
+  claim if result {
+    has_one_more(register.holders, old register.holders, spans, language)
+  } else {
+    register.holders == old register.holders
+  }
+
   var index = @first_index_in(spans[0].first)
   loop {
+    invariant @has_legal_names(language)
+    invariant register.holders == old register.holders
+      and identical(register.reserved, old register.reserved)
+
     if index == @names.size { @names.push(@next_name(avoided, language) else return false) }
     if register.grant(@names[index], spans) { break }
     index += 1
@@ -83,6 +104,8 @@ fn Series.first_index_in(edit self, scope: Int) -> Int {
 // The series ends at the first number that gives no new name. Only so many new names can be taken
 // or avoided, so every search ends, whatever the language's functions return.
 fn Series.next_name(edit self, avoided: Set<Text>, language: Language) -> Name? {
+  claim if result is some(name) { is_legal_name(name, language) and not avoided.has(name.key) }
+
   loop {
     name = language.legal_name(language.numbered(@stem, @next_number))
     if name.text.is_empty() or not @made.add(name.key) { return none }

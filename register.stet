@@ -80,7 +80,7 @@ fn occupy(edit occupied: Map<Text, ScopeSet>, key: Str, spans: [Span]) {
   }
 }
 
-spec fn covers(spans: [Span], scope: Int) -> Bool {
+pub spec fn covers(spans: [Span], scope: Int) -> Bool {
   any span in spans { span.first <= scope <= span.last }
 }
 
