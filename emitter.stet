@@ -16,10 +16,12 @@ part references
 part naming
 part numbering
 part meaning
+part rules
 part proofs/sections
 part proofs/scopes
 part proofs/references
 part proofs/naming
+part proofs/rules
 
 import type_parts { Nothing }
 import ./register { Holder, Name, Register, covers }
@@ -49,12 +51,17 @@ pub fn Emitter.render(self, file: Fragment, language: Language) -> Output fails 
 
   // A section that's unfilled, or inside itself, is an error.
   claim if has_section(whole) { fails }
+  claim if succeeds { are_names_legal(whole, result.names, language) }
+  claim if succeeds { is_nothing_shadowed(whole, result.names, language) }
+  claim if succeeds { is_nothing_captured(whole, result.names, language) }
+  claim if succeeds { are_spellings_kept(whole, result.names, language) }
 
   pieces = flatten(file, @contents)
   used_imports = gather_imports(pieces)
   scopes = find_scopes(pieces, used_imports)
   globals = check_scopes(scopes, language)
   names = choose_names(scopes, globals, language)
+  proof rules_are_kept(pieces, scopes, globals, names, language)
   import_text = format_imports(used_imports, names, language)
   Output { text: write(pieces, names, import_text, language), names }
 }

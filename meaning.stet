@@ -123,3 +123,37 @@ spec fn has_bad_fixed_name(symbol: Symbol, language: Language) -> Bool {
     and (not is_spelled_legally(symbol, language)
       or is_reserved(symbol.identity.spelling, language))
 }
+
+// Whether the symbol is declared in `home`, and that's one of the scopes around this position.
+spec fn is_seen(pieces: [Piece], at: Int, symbol: Symbol, home: Int) -> Bool {
+  0 <= at <= pieces.size
+    and scopes_around(pieces, at).has(home)
+    and is_declared_in(pieces, symbol, home)
+}
+
+spec fn is_in_scope(pieces: [Piece], at: Int, symbol: Symbol) -> Bool {
+  any home: Int { is_seen(pieces, at, symbol, home) }
+}
+
+spec fn is_declared(pieces: [Piece], symbol: Symbol) -> Bool {
+  any home: Int { is_declared_in(pieces, symbol, home) }
+}
+
+spec fn are_in_scope_together(pieces: [Piece], a: Symbol, b: Symbol) -> Bool {
+  any at: Int { is_in_scope(pieces, at, a) and is_in_scope(pieces, at, b) }
+}
+
+spec fn has_fixed_in_scope(pieces: [Piece], at: Int, key: Str, language: Language) -> Bool {
+  any symbol: Symbol {
+    is_in_scope(pieces, at, symbol) and is_fixed_as(symbol, key, language)
+  }
+}
+
+// Whether some text uses a name with this key to mean something outside the file.
+spec fn is_global(pieces: [Piece], key: Str, language: Language) -> Bool {
+  any at, piece in pieces {
+    piece is :raw_reference(name) | :global_reference(name)
+      and language.name_key(name) == key
+      and not has_fixed_in_scope(pieces, at, key, language)
+  }
+}

@@ -29,6 +29,7 @@ spec fn is_hidden(
   scope: Int,
   language: Language,
 ) -> Bool {
+  opaque
   any other: Symbol {
     any outer: Int {
       outer > home and reaches(scopes, other, outer, scope) and clash(symbol, other, language)

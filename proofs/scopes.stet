@@ -16,6 +16,7 @@ spec fn are_nested(scopes: [Scope]) -> Bool {
 
 // Whether these are the scopes of these pieces, with the same ones around each position.
 spec fn has_true_spans(scopes: [Scope], pieces: [Piece]) -> Bool {
+  opaque
   (every at in 0..=pieces.size {
     every scope: Int {
       scopes_around(pieces, at).has(scope) == encloses(scopes, scope, nearest_scope(pieces, at))
@@ -27,6 +28,7 @@ spec fn has_true_spans(scopes: [Scope], pieces: [Piece]) -> Bool {
 }
 
 spec fn has_true_declarations(scopes: [Scope], pieces: [Piece]) -> Bool {
+  opaque
   every symbol: Symbol {
     every scope: Int {
       is_declared_in(pieces, symbol, scope)
@@ -35,33 +37,45 @@ spec fn has_true_declarations(scopes: [Scope], pieces: [Piece]) -> Bool {
   }
 }
 
-// Whether the scopes list the references among the first `count` pieces, and no others.
+// Whether the scopes list the references among the first `count` pieces, and invent none.
 spec fn has_true_references(scopes: [Scope], pieces: [Piece], count: Int) -> Bool {
+  lists_each_reference(scopes, pieces, count) and lists_only_references(scopes, pieces)
+}
+
+spec fn lists_each_reference(scopes: [Scope], pieces: [Piece], count: Int) -> Bool {
+  opaque
+  every at, piece in pieces {
+    at >= count or (scopes.get(nearest_scope(pieces, at)) is some(scope) and scope.lists(piece))
+  }
+}
+
+spec fn Scope.lists(self, piece: Piece) -> Bool {
+  match piece {
+    :reference(symbol) => @referenced.has(symbol)
+    :raw_reference(name) => @raw_references.has(name)
+    :global_reference(name) => @global_references.has(name)
+    else => true
+  }
+}
+
+spec fn lists_only_references(scopes: [Scope], pieces: [Piece]) -> Bool {
+  opaque
   every number, each in scopes {
-    (every symbol: Symbol {
-      each.referenced.has(symbol) == any at, piece in pieces {
-        at < count
-          and piece is :reference(used)
-          and used == symbol
-          and nearest_scope(pieces, at) == number
+    (every symbol in each.referenced {
+      any at, piece in pieces {
+        piece is :reference(used) and used == symbol and nearest_scope(pieces, at) == number
       }
     })
-      and (every name: Text {
-        each.raw_references.has(name) == any at, piece in pieces {
-          at < count
-            and piece is :raw_reference(used)
-            and used == name
-            and nearest_scope(pieces, at) == number
+      and (every name in each.raw_references {
+        any at, piece in pieces {
+          piece is :raw_reference(used) and used == name and nearest_scope(pieces, at) == number
         }
       })
-      and (every name: Text {
-        each.global_references.has(name) == any at, piece in pieces {
-          at < count
-            and piece is :global_reference(used)
-            and used == name
-            and nearest_scope(pieces, at) == number
+      and every name in each.global_references {
+        any at, piece in pieces {
+          piece is :global_reference(used) and used == name and nearest_scope(pieces, at) == number
         }
-      })
+      }
   }
 }
 
