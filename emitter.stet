@@ -17,11 +17,14 @@ part naming
 part numbering
 part meaning
 part rules
+part mistakes
 part proofs/sections
 part proofs/scopes
+part proofs/outline
 part proofs/references
 part proofs/naming
 part proofs/rules
+part proofs/mistakes
 
 import type_parts { Nothing }
 import ./register { Holder, Name, Register, covers }
@@ -49,8 +52,14 @@ pub fn Emitter.new(take name: Text = "") -> Emitter { Emitter { name: Frozen.of(
 pub fn Emitter.render(self, file: Fragment, language: Language) -> Output fails Problem {
   spec whole = expanded(file.pieces.value, SpecMap.of(@contents))
 
-  // A section that's unfilled, or inside itself, is an error.
-  claim if has_section(whole) { fails }
+  // It fails if the fragment has a mistake, and otherwise only if the language falls short.
+  claim if has_mistake(whole, language) { fails }
+  claim if fails problem {
+    has_mistake(whole, language)
+      or problem is :no_legal_name(_)
+      or (problem is :no_import_format(_) and language.format_imports is none)
+  }
+
   claim if succeeds { are_names_legal(whole, result.names, language) }
   claim if succeeds { is_nothing_shadowed(whole, result.names, language) }
   claim if succeeds { is_nothing_captured(whole, result.names, language) }
@@ -59,6 +68,8 @@ pub fn Emitter.render(self, file: Fragment, language: Language) -> Output fails 
   pieces = flatten(file, @contents)
   used_imports = gather_imports(pieces)
   scopes = find_scopes(pieces, used_imports)
+  proof mistakes_alike(scopes, pieces, language)
+  proof declared_is_listed(scopes, pieces)
   globals = check_scopes(scopes, language)
   names = choose_names(scopes, globals, language)
   proof rules_are_kept(pieces, scopes, globals, names, language)
@@ -80,6 +91,8 @@ fn write(
   import_text: Str,
   language: Language,
 ) -> Text fails Problem {
+  claim fails == any piece in pieces { piece is :name(symbol) and not names.has(symbol) }
+
   var writer = Writer.new()
   if not pieces.any(piece => piece is :imports) {
     writer.write(import_text)

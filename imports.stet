@@ -35,20 +35,8 @@ pub fn mention(symbol: Symbol) -> Fragment { Fragment.of([:reference(symbol)]) }
 // Returns the imported symbols that are used. They're sorted, so that moving a use of one doesn't
 // change which gets an alias.
 fn gather_imports(pieces: [read Piece]) -> List<Symbol> fails Problem {
-  claim if succeeds {
-    every symbol: Symbol { result.has(symbol) == is_used_import(pieces, symbol) }
-  }
-
-  claim if succeeds {
-    every i, a in result {
-      every j, b in result { i == j or a != b }
-    }
-  }
-
-  claim fails == any piece in pieces {
-    piece is :declaration(symbol) | :outer_declaration(symbol)
-      and symbol.identity.origin is :imported(_, _)
-  }
+  claim if succeeds { lists_imports(result, pieces) }
+  claim fails == declares_an_import(pieces)
 
   var used = Set<Symbol>()
   for position, piece in pieces {
@@ -73,6 +61,10 @@ fn gather_imports(pieces: [read Piece]) -> List<Symbol> fails Problem {
 
 fn format_imports(used: [Symbol], names: Map<Symbol, Text>, language: Language) -> Text
     fails Problem {
+  claim if fails problem {
+    problem is :no_import_format(_) and language.format_imports is none
+  }
+
   list = used.map(symbol => symbol.to_import(names[symbol]))
   first = list.first() else return ""
   format = language.format_imports else fail :no_import_format(first.module)

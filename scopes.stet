@@ -11,60 +11,77 @@ type Scope {
   global_references: List<Text> = [],
 }
 
+// The scopes that have begun so far, and the numbers of those that haven't ended.
+type Outline { scopes: List<Scope>, open: List<Int> }
+
 fn find_scopes(pieces: [read Piece], used_imports: [Symbol]) -> List<Scope> fails Problem {
-  proved require every symbol: Symbol { used_imports.has(symbol) == is_used_import(pieces, symbol) }
-  claim if succeeds { has_true_declarations(result, pieces) }
-  claim if succeeds { has_true_references(result, pieces, pieces.size) }
-  claim if succeeds { are_nested(result) }
-  claim if succeeds { has_true_spans(result, pieces) }
-
-  var scopes: List<Scope> = [Scope {}], open: List<Int> = [0], import_scope: Int? = none
-  for position, piece in pieces {
-    invariant open == scopes_around(pieces, position)
-    invariant scopes.size == pieces[..position].count(each => each is :begin_scope) + 1
-    invariant are_nested_so_far(scopes, open)
-    invariant has_true_spans_so_far(scopes, open, pieces, position)
-    invariant has_declarations_so_far(scopes, pieces, position)
-    invariant has_true_references(scopes, pieces, position)
-    invariant match import_scope {
-      some(scope) => scope == import_scope_of(pieces) and 0 <= scope < scopes.size
-      none => every at in 0..position { pieces[at] is not :imports }
-    }
-
-    current = open[open.size - 1]
-    match piece {
-      :begin_scope => {
-        open.push(scopes.size)
-        scopes.push(Scope {})
-      }
-      :end_scope => {
-        if open.size == 1 { panic("a scope ends only after it begins") }
-        scopes[current].last_inside = scopes.size - 1
-        _ = open.pop()
-      }
-      :declaration(symbol) => scopes[current].declared.push(symbol)
-      :outer_declaration(symbol) => {
-        outer = open.get(open.size - 2) else fail :no_outer_scope(symbol.identity.spelling)
-        scopes[outer].declared.push(symbol)
-      }
-      :reference(symbol) => scopes[current].referenced.push(symbol)
-      :raw_declaration(name) => {
-        scopes[current].declared.push(Symbol.of(:raw_text(position), name, is_fixed: true))
-      }
-      :raw_reference(name) => scopes[current].raw_references.push(name)
-      :global_reference(name) => scopes[current].global_references.push(name)
-      :imports => {
-        if import_scope is not none { fail :imports_placed_twice }
-        import_scope = current
-      }
-      else => {}
-    }
+  proved require lists_imports(used_imports, pieces) and not declares_an_import(pieces)
+  claim fails == has_misplaced_piece(pieces)
+  claim if succeeds { describes(result, pieces) }
+  claim if succeeds {
+    lists_a_symbol_twice(result) == repeats_a_declaration(pieces, pieces.size)
   }
 
-  if open.size > 1 { panic("a scope ends in the fragment where it begins") }
+  var outline = Outline { scopes: [Scope {}], open: [0] }, import_scope: Int? = none
+  proof outline_starts(outline, pieces)
+  for position, piece in pieces {
+    invariant outline.open == scopes_around(pieces, position) and outline.is_of(pieces, position)
+    invariant every at in 0..position { not is_misplaced(pieces, at) }
+    invariant (import_scope is none) == every at in 0..position { pieces[at] is not :imports }
+    invariant import_scope is none or import_scope == import_scope_of(pieces)
+
+    spec before = outline
+    prove is_misplaced(pieces, position)
+      == ((piece is :imports and import_scope is not none)
+        or (piece is :outer_declaration(_) and outline.open.size == 1))
+    if piece is :imports {
+      if import_scope is not none { fail :imports_placed_twice }
+      import_scope = outline.open[outline.open.size - 1]
+    }
+
+    outline.add(piece, position)
+    proof outline_grows(before, outline, pieces, position)
+  }
+
+  if outline.open.size > 1 { panic("a scope ends in the fragment where it begins") }
+  spec unfinished = outline
+  var scopes = take outline.scopes
   scopes[0].last_inside = scopes.size - 1
 
   // Imports come last, so they get the aliases, and the file's own declarations keep their names.
   scopes[import_scope else 0].declared.extend(used_imports)
+  proof outline_ends(unfinished, scopes, pieces, used_imports)
   scopes
+}
+
+fn Outline.add(edit self, piece: Piece, position: Int) fails Problem {
+  claim fails == (piece is :outer_declaration(_) and (old @open).size == 1)
+  claim if succeeds { @has_next_spans(old self, piece) }
+  claim if succeeds { @has_next_declarations(old self, piece, position) }
+  claim if succeeds { @has_next_references(old self, piece) }
+
+  current = @open[@open.size - 1]
+  match piece {
+    :begin_scope => {
+      @open.push(@scopes.size)
+      @scopes.push(Scope {})
+    }
+    :end_scope => {
+      if @open.size == 1 { panic("a scope ends only after it begins") }
+      @scopes[current].last_inside = @scopes.size - 1
+      _ = @open.pop()
+    }
+    :declaration(symbol) => @scopes[current].declared.push(symbol)
+    :outer_declaration(symbol) => {
+      outer = @open.get(@open.size - 2) else fail :no_outer_scope(symbol.identity.spelling)
+      @scopes[outer].declared.push(symbol)
+    }
+    :reference(symbol) => @scopes[current].referenced.push(symbol)
+    :raw_declaration(name) => {
+      @scopes[current].declared.push(Symbol.of(:raw_text(position), name, is_fixed: true))
+    }
+    :raw_reference(name) => @scopes[current].raw_references.push(name)
+    :global_reference(name) => @scopes[current].global_references.push(name)
+    else => {}
+  }
 }

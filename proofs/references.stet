@@ -62,6 +62,7 @@ spec fn has_sound_references(scopes: [Scope], number: Int, language: Language) -
 }
 
 spec fn is_sound(scopes: [Scope], number: Int, language: Language) -> Bool {
+  opaque
   has_sound_declarations(scopes, number, language)
     and has_sound_references(scopes, number, language)
 }

@@ -2,13 +2,6 @@
 
 part of emitter
 
-spec fn describes(scopes: [Scope], pieces: [Piece]) -> Bool {
-  are_nested(scopes)
-    and has_true_spans(scopes, pieces)
-    and has_true_declarations(scopes, pieces)
-    and has_true_references(scopes, pieces, pieces.size)
-}
-
 proof fn seen_is_reached(scopes: [Scope], pieces: [Piece], at: Int) {
   require describes(scopes, pieces), 0 <= at <= pieces.size
   claim 0 <= nearest_scope(pieces, at) < scopes.size by {

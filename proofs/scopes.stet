@@ -14,6 +14,14 @@ spec fn are_nested(scopes: [Scope]) -> Bool {
   }
 }
 
+spec fn describes(scopes: [Scope], pieces: [Piece]) -> Bool {
+  opaque
+  are_nested(scopes)
+    and has_true_spans(scopes, pieces)
+    and has_true_declarations(scopes, pieces)
+    and has_true_references(scopes, pieces, pieces.size)
+}
+
 // Whether these are the scopes of these pieces, with the same ones around each position.
 spec fn has_true_spans(scopes: [Scope], pieces: [Piece]) -> Bool {
   opaque
@@ -79,45 +87,14 @@ spec fn lists_only_references(scopes: [Scope], pieces: [Piece]) -> Bool {
   }
 }
 
-// The rest describe the list partway through, when the scopes in `open` have no end yet.
-
-spec fn are_nested_so_far(scopes: [Scope], open: [Int]) -> Bool {
-  open.size > 0
-    and open[0] == 0
-    and is_ascending(open)
-    and (every scope in open { 0 <= scope < scopes.size })
-    and every outer, each in scopes {
-      open.has(outer)
-        or (outer <= each.last_inside < scopes.size and every inner in outer..=each.last_inside {
-          not open.has(inner) and scopes[inner].last_inside <= each.last_inside
-        })
-    }
-}
-
-spec fn has_true_spans_so_far(scopes: [Scope], open: [Int], pieces: [Piece], count: Int) -> Bool {
-  (every at in 0..=count {
-    nearest = nearest_scope(pieces, at)
-    0 <= nearest < scopes.size and every scope: Int {
-      scopes_around(pieces, at).has(scope)
-        == if open.has(scope) { scope <= nearest } else { encloses(scopes, scope, nearest) }
-    }
-  })
-    and every scope in 0..scopes.size {
-      any at in 0..=count { nearest_scope(pieces, at) == scope }
-    }
-}
-
-spec fn has_declarations_so_far(scopes: [Scope], pieces: [Piece], count: Int) -> Bool {
-  every symbol: Symbol {
-    every scope: Int {
-      (any at in 0..count { declares(pieces, at, symbol, scope) })
-        == (0 <= scope < scopes.size and scopes[scope].declared.has(symbol))
-    }
-  }
-}
-
 spec fn is_ascending(numbers: [Int]) -> Bool {
   every i, a in numbers {
     every j, b in numbers { i >= j or a < b }
   }
+}
+
+spec fn lists_imports(used: [Symbol], pieces: [Piece]) -> Bool {
+  opaque
+  not has_duplicate(used)
+    and every symbol: Symbol { used.has(symbol) == is_used_import(pieces, symbol) }
 }

@@ -1,0 +1,166 @@
+// Why `check_scopes` refuses a list of scopes exactly when the pieces have a mistake of scope.
+
+part of emitter
+
+spec fn has_duplicate(symbols: [Symbol]) -> Bool {
+  opaque
+  any second in 0..symbols.size {
+    any first in 0..second { symbols[first] == symbols[second] }
+  }
+}
+
+spec fn lists_a_symbol_twice(scopes: [Scope]) -> Bool {
+  opaque
+  any each in scopes { has_duplicate(each.declared) }
+}
+
+proof fn conflicts_alike(scopes: [Scope], pieces: [Piece], at: Int, language: Language) {
+  require describes(scopes, pieces), 0 <= at <= pieces.size
+
+  spec here = nearest_scope(pieces, at)
+  claim 0 <= here < scopes.size
+  claim has_sound_declarations(scopes, here, language)
+    == not (has_conflict(pieces, at, language) or has_duplicate(scopes[here].declared))
+
+  seen_is_reached(scopes, pieces, at)
+  prove every symbol: Symbol {
+    is_seen(pieces, at, symbol, here) == scopes[here].declared.has(symbol)
+  }
+
+  prove every symbol in scopes[here].declared { is_seen(pieces, at, symbol, here) }
+  prove if has_conflict(pieces, at, language) {
+    not has_sound_declarations(scopes, here, language)
+  } by {
+    unfold has_conflict(pieces, at, language)
+  }
+
+  prove if not has_conflict(pieces, at, language) and not has_duplicate(scopes[here].declared) {
+    has_sound_declarations(scopes, here, language)
+  } by {
+    unfold has_conflict(pieces, at, language)
+  }
+}
+
+proof fn references_alike(scopes: [Scope], pieces: [Piece], at: Int, language: Language) {
+  require describes(scopes, pieces), 0 <= at < pieces.size
+
+  spec here = nearest_scope(pieces, at)
+  claim is_bad_reference(pieces, at, language) == match pieces[at] {
+    :reference(symbol) => not is_innermost(scopes, symbol, here, language)
+    :global_reference(name) => sees_fixed(scopes, here, language.name_key(name), language)
+    else => false
+  }
+
+  unfold is_bad_reference(pieces, at, language)
+  if pieces[at] is :reference(symbol) { hiding_alike(scopes, pieces, at, symbol, language) }
+  if pieces[at] is :global_reference(name) {
+    fixed_alike(scopes, pieces, at, language.name_key(name), language)
+  }
+}
+
+proof fn hiding_alike(
+  scopes: [Scope],
+  pieces: [Piece],
+  at: Int,
+  symbol: Symbol,
+  language: Language,
+) {
+  require describes(scopes, pieces), 0 <= at < pieces.size
+
+  spec here = nearest_scope(pieces, at)
+  claim is_innermost(scopes, symbol, here, language) == is_reachable(pieces, at, symbol, language)
+
+  seen_is_reached(scopes, pieces, at)
+  prove every home: Int {
+    is_hidden_at(pieces, at, symbol, home, language)
+      == is_hidden(scopes, symbol, home, here, language)
+  }
+}
+
+proof fn mistake_is_found(scopes: [Scope], pieces: [Piece], at: Int, language: Language) {
+  require describes(scopes, pieces), 0 <= at <= pieces.size
+  require every number in 0..scopes.size { is_sound(scopes, number, language) }
+  claim not has_conflict(pieces, at, language) and not is_bad_reference(pieces, at, language)
+
+  conflicts_alike(scopes, pieces, at, language)
+  prove is_sound(scopes, nearest_scope(pieces, at), language)
+  if at < pieces.size {
+    references_alike(scopes, pieces, at, language)
+    piece_is_listed(scopes, pieces, at)
+  }
+}
+
+proof fn scope_is_sound(scopes: [Scope], pieces: [Piece], number: Int, language: Language) {
+  require describes(scopes, pieces),
+    0 <= number < scopes.size,
+    not has_duplicate(scopes[number].declared)
+  require every at in 0..=pieces.size {
+    not has_conflict(pieces, at, language) and not is_bad_reference(pieces, at, language)
+  }
+
+  claim is_sound(scopes, number, language)
+
+  prove every at in 0..=pieces.size {
+    if nearest_scope(pieces, at) == number { has_sound_declarations(scopes, number, language) }
+  } by {
+    conflicts_alike(scopes, pieces, at, language)
+  }
+
+  prove has_sound_declarations(scopes, number, language) by {
+    unfold has_true_spans(scopes, pieces)
+  }
+
+  prove every at, piece in pieces {
+    if nearest_scope(pieces, at) == number and piece is :reference(symbol) {
+      is_innermost(scopes, symbol, number, language)
+    }
+  } by {
+    references_alike(scopes, pieces, at, language)
+  }
+
+  prove every at, piece in pieces {
+    if nearest_scope(pieces, at) == number and piece is :global_reference(name) {
+      not sees_fixed(scopes, number, language.name_key(name), language)
+    }
+  } by {
+    references_alike(scopes, pieces, at, language)
+  }
+
+  prove has_sound_references(scopes, number, language) by {
+    unfold lists_only_references(scopes, pieces)
+  }
+}
+
+proof fn mistakes_alike(scopes: [Scope], pieces: [Piece], language: Language) {
+  require describes(scopes, pieces),
+    lists_a_symbol_twice(scopes) == repeats_a_declaration(pieces, pieces.size)
+  claim has_scope_mistake(pieces, language)
+    == not every number in 0..scopes.size { is_sound(scopes, number, language) }
+
+  if every number in 0..scopes.size { is_sound(scopes, number, language) } {
+    sound_scopes_have_no_mistake(scopes, pieces, language)
+  }
+
+  if not has_scope_mistake(pieces, language) {
+    prove every number in 0..scopes.size { is_sound(scopes, number, language) } by {
+      unfold lists_a_symbol_twice(scopes)
+      scope_is_sound(scopes, pieces, number, language)
+    }
+  }
+}
+
+proof fn sound_scopes_have_no_mistake(scopes: [Scope], pieces: [Piece], language: Language) {
+  require describes(scopes, pieces),
+    every number in 0..scopes.size { is_sound(scopes, number, language) }
+  claim not lists_a_symbol_twice(scopes) by {
+    prove every number, each in scopes { not has_duplicate(each.declared) } by {
+      prove is_sound(scopes, number, language)
+    }
+  }
+
+  claim every at in 0..=pieces.size {
+    not has_conflict(pieces, at, language) and not is_bad_reference(pieces, at, language)
+  } by {
+    mistake_is_found(scopes, pieces, at, language)
+  }
+}
