@@ -29,7 +29,7 @@ part proofs/mistakes
 import type_parts { Nothing }
 import ./register { Holder, Name, Register, covers }
 import ./scope_set { Span }
-import ./writer { Writer }
+import ./writer { Writer, continues_in_parts, is_blank, starts_a_line, unindented }
 
 // Makes symbols and sections, holds what the sections are filled with, and renders fragments.
 pub type Emitter {
@@ -64,6 +64,9 @@ pub fn Emitter.render(self, file: Fragment, language: Language) -> Output fails 
   claim if succeeds { is_nothing_shadowed(whole, result.names, language) }
   claim if succeeds { is_nothing_captured(whole, result.names, language) }
   claim if succeeds { are_spellings_kept(whole, result.names, language) }
+  claim if succeeds and is_blank(language.indentation) {
+    is_written_out(result.text, whole, result.names, language)
+  }
 
   pieces = flatten(file, @contents)
   used_imports = gather_imports(pieces)
@@ -74,7 +77,12 @@ pub fn Emitter.render(self, file: Fragment, language: Language) -> Output fails 
   names = choose_names(scopes, globals, language)
   proof rules_are_kept(pieces, scopes, globals, names, language)
   import_text = format_imports(used_imports, names, language)
-  Output { text: write(pieces, names, import_text, language), names }
+  written = write(pieces, names, import_text, language)
+  proof if is_blank(language.indentation) {
+    output_is_written_out(written, pieces, used_imports, import_text, names, language)
+  }
+
+  Output { text: written, names }
 }
 
 // Returns the name that a symbol was given, or none if it doesn't appear in this file.
@@ -92,14 +100,31 @@ fn write(
   language: Language,
 ) -> Text fails Problem {
   claim fails == any piece in pieces { piece is :name(symbol) and not names.has(symbol) }
+  claim if succeeds and is_blank(language.indentation) {
+    unindented(result) == unindented(file_text(pieces, names, import_text))
+  }
 
   var writer = Writer.new()
   if not pieces.any(piece => piece is :imports) {
     writer.write(import_text)
     writer.end_line()
+    proof continues_in_parts([], import_text, if starts_a_line(import_text) { "" } else { "\n" })
   }
 
-  for piece in pieces {
+  for done, piece in pieces {
+    spec so_far = header(pieces, import_text) + body_text(pieces[..done], names, import_text)
+
+    invariant every earlier in pieces[..done] {
+      not (earlier is :name(symbol) and not names.has(symbol))
+    }
+
+    invariant if is_blank(language.indentation) {
+      writer.indents_with_blanks() and unindented(writer.output) == unindented(so_far)
+    }
+
+    proof continues_in_parts([], so_far, piece_text(piece, names, import_text))
+    prove body_text(pieces[..done + 1], names, import_text)
+      == body_text(pieces[..done], names, import_text) + piece_text(piece, names, import_text)
     match piece {
       :text(content) => writer.write(content)
       :verbatim(content) => writer.write_verbatim(content)

@@ -11,7 +11,7 @@ type Piece =
   | verbatim(Text)
   | begin_indent
   | end_indent
-  | begin_margin(Text)
+  | begin_margin(Margin)
   | end_margin
   | name(Symbol)
   | begin_scope
@@ -25,6 +25,8 @@ type Piece =
   | imports
   | section(Section)
   | nested(Fragment)
+
+type Margin = Text where it.bytes.all(byte => byte is ' ' | '\t')
 
 fn Fragment.of(take pieces: List<Piece>) -> Fragment { Fragment { pieces: Frozen.of(pieces) } }
 

@@ -61,11 +61,13 @@ fn gather_imports(pieces: [read Piece]) -> List<Symbol> fails Problem {
 
 fn format_imports(used: [Symbol], names: Map<Symbol, Text>, language: Language) -> Text
     fails Problem {
+  claim if succeeds { is_import_text(result, used, names, language) }
   claim if fails problem {
     problem is :no_import_format(_) and language.format_imports is none
   }
 
   list = used.map(symbol => symbol.to_import(names[symbol]))
+  prove are_imports_of(list, used, names)
   first = list.first() else return ""
   format = language.format_imports else fail :no_import_format(first.module)
   format(list)

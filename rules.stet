@@ -84,3 +84,78 @@ spec fn are_spellings_kept(pieces: [Piece], names: Map<Symbol, Text>, language: 
       }
   }
 }
+
+// Apart from indentation, the text is the pieces' text, with each symbol's one name wherever it's
+// written, and with what the language made of the imports that are used.
+spec fn is_written_out(
+  text: Str,
+  pieces: [Piece],
+  names: Map<Symbol, Text>,
+  language: Language,
+) -> Bool {
+  any used: List<Symbol> {
+    any import_text: Text {
+      lists_imports(used, pieces)
+        and is_import_text(import_text, used, names, language)
+        and unindented(text) == unindented(file_text(pieces, names, import_text))
+    }
+  }
+}
+
+spec fn lists_imports(used: [Symbol], pieces: [Piece]) -> Bool {
+  opaque
+  not has_duplicate(used)
+    and every symbol: Symbol { used.has(symbol) == is_used_import(pieces, symbol) }
+}
+
+spec fn has_duplicate(symbols: [Symbol]) -> Bool {
+  opaque
+  any second in 0..symbols.size {
+    any first in 0..second { symbols[first] == symbols[second] }
+  }
+}
+
+spec fn is_import_text(
+  text: Str,
+  used: [Symbol],
+  names: Map<Symbol, Text>,
+  language: Language,
+) -> Bool {
+  opaque
+  if used.is_empty() { return text.is_empty() }
+  language.format_imports is some(format)
+    and any list: List<Import> { are_imports_of(list, used, names) and text == format(list) }
+}
+
+spec fn are_imports_of(list: [Import], used: [Symbol], names: Map<Symbol, Text>) -> Bool {
+  list.size == used.size and every at, each in list {
+    used[at].identity.origin is :imported(module, name)
+      and each.module == module
+      and each.name == name
+      and names.get(used[at]) == each.alias
+  }
+}
+
+spec fn file_text(pieces: [Piece], names: Map<Symbol, Text>, import_text: Str) -> [u8] {
+  header(pieces, import_text) + body_text(pieces, names, import_text)
+}
+
+// Imports that have no place of their own come first, in whole lines.
+spec fn header(pieces: [Piece], import_text: Str) -> [u8] {
+  if any piece in pieces { piece is :imports } { return [] }
+  if starts_a_line(import_text) { import_text } else { import_text + "\n" }
+}
+
+spec fn body_text(pieces: [Piece], names: Map<Symbol, Text>, import_text: Str) -> [u8] {
+  pieces.flat_map(piece => piece_text(piece, names, import_text))
+}
+
+spec fn piece_text(piece: Piece, names: Map<Symbol, Text>, import_text: Str) -> [u8] {
+  match piece {
+    :text(content) | :verbatim(content) => content
+    :begin_margin(margin) => margin
+    :name(symbol) if names.get(symbol) is some(name) => name
+    :imports => import_text
+    else => []
+  }
+}

@@ -1,8 +1,10 @@
 // Collects the output, and indents its lines.
 
+part proofs/writer
+
 // A line's indentation is written along with its first character, so an empty line gets none.
 pub type Writer {
-  output: Text = "",
+  pub readonly output: Text = "",
   indentation: Text = "",
   open_indents: List<OpenIndent> = [],
   owed_margins: Text = "",  // Margins that ended while their line was still empty.
@@ -11,46 +13,108 @@ pub type Writer {
 // The sizes of the writer's fields when an indent or a margin began.
 type OpenIndent { output_size: Size, indentation_size: Size }
 
-pub fn Writer.new() -> Writer { Writer {} }
+pub spec fn is_blank(text: [u8]) -> Bool {
+  every byte in text { byte is ' ' | '\t' }
+}
+
+pub spec fn starts_a_line(before: [u8]) -> Bool {
+  before.size == 0 or before[before.size - 1] == '\n'
+}
+
+// The text without the spaces and tabs that its lines start with.
+pub spec fn unindented(text: [u8]) -> [u8] { continued([], text) }
+
+pub spec fn continued(kept: [u8], more: [u8]) -> [u8] {
+  last = more.last() else return kept
+  before = continued(kept, more[..more.size - 1])
+  if last is ' ' | '\t' and starts_a_line(before) { before } else { before + [last] }
+}
+
+pub spec fn Writer.indents_with_blanks(self) -> Bool {
+  is_blank(@indentation) and is_blank(@owed_margins)
+}
+
+// Whether this writer has added `text` since it was `before`, and otherwise only indentation.
+pub spec fn Writer.has_added(self, before: Writer, text: [u8]) -> Bool {
+  not before.indents_with_blanks()
+    or (@indents_with_blanks()
+      and unindented(@output) == continued(unindented(before.output), text))
+}
+
+pub fn Writer.new() -> Writer {
+  claim result.output == "" and result.indents_with_blanks()
+
+  Writer {}
+}
 
 pub fn Writer.write(edit self, text: Str) {
+  claim @has_added(old self, text)
+  claim starts_a_line(@output) == starts_a_line(old @output + text)
+
   var rest = text
   while rest.find('\n') is some(end) {
     decreases rest.size
 
+    spec done = text.bytes[..text.size - rest.size]
+
+    invariant rest.size <= text.size and text == done + rest and @has_added(old self, done)
+    invariant starts_a_line(@output) == starts_a_line(old @output + done)
+
+    proof continues_in_parts(unindented(old @output), done, rest[..end + 1])
     @write_verbatim(rest[..end + 1])
     rest = rest[end + 1..]
   }
 
+  proof continues_in_parts(unindented(old @output), text.bytes[..text.size - rest.size], rest)
   @write_verbatim(rest)
 }
 
 // Writes text without indenting any line but its first.
 pub fn Writer.write_verbatim(edit self, text: Str) {
+  claim @has_added(old self, text)
+  claim starts_a_line(@output) == starts_a_line(old @output + text)
+  claim @output.bytes.last_items(text.size) == text
+
   first = text.get(0) else return
   if @is_at_line_start() and first is not '\n' | '\r' {
+    proof if @indents_with_blanks() {
+      indentation_is_dropped(@output, @indentation + @owed_margins)
+    }
+
     @output.add(@indentation)
     @output.add(@owed_margins)
   }
 
   @owed_margins.clear()
+  proof continues_in_parts([], @output, text)
   @output.add(text)
 }
 
 pub fn Writer.end_line(edit self) {
+  claim @has_added(old self, if starts_a_line(old @output) { "" } else { "\n" })
+
   if not @is_at_line_start() { @write("\n") }
 }
 
 pub fn Writer.begin_indent(edit self, step: Str) {
+  claim if is_blank(step) { @has_added(old self, "") }
+
   @open_indents.push(OpenIndent { output_size: @output.size, indentation_size: @indentation.size })
   @indentation.add(step)
 }
 
-pub fn Writer.end_indent(edit self) { @indentation.truncate(@pop_indent().indentation_size) }
+pub fn Writer.end_indent(edit self) {
+  claim @has_added(old self, "")
+
+  @indentation.truncate(@pop_indent().indentation_size)
+}
 
 // A margin is an indent at the start of a line, and plain text anywhere else.
 pub fn Writer.begin_margin(edit self, margin: Str) {
+  claim if is_blank(margin) { @has_added(old self, margin) }
+
   if @is_at_line_start() {
+    proof if is_blank(margin) { indentation_is_dropped(@output, margin) }
     @begin_indent(margin)
   } else {
     @write(margin)
@@ -59,6 +123,8 @@ pub fn Writer.begin_margin(edit self, margin: Str) {
 }
 
 pub fn Writer.end_margin(edit self) {
+  claim @has_added(old self, "")
+
   began = @pop_indent()
   if @output.size == began.output_size {
     @owed_margins.insert(0, @indentation[began.indentation_size..])

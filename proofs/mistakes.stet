@@ -2,13 +2,6 @@
 
 part of emitter
 
-spec fn has_duplicate(symbols: [Symbol]) -> Bool {
-  opaque
-  any second in 0..symbols.size {
-    any first in 0..second { symbols[first] == symbols[second] }
-  }
-}
-
 spec fn lists_a_symbol_twice(scopes: [Scope]) -> Bool {
   opaque
   any each in scopes { has_duplicate(each.declared) }

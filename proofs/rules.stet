@@ -251,3 +251,16 @@ proof fn text_is_not_captured(
   prove symbol.identity.is_fixed
   prove sees_fixed(scopes, here, key, language)
 }
+
+proof fn output_is_written_out(
+  text: Str,
+  pieces: [Piece],
+  used: List<Symbol>,
+  import_text: Text,
+  names: Map<Symbol, Text>,
+  language: Language,
+) {
+  require lists_imports(used, pieces), is_import_text(import_text, used, names, language)
+  require unindented(text) == unindented(file_text(pieces, names, import_text))
+  claim is_written_out(text, pieces, names, language)
+}

@@ -92,9 +92,3 @@ spec fn is_ascending(numbers: [Int]) -> Bool {
     every j, b in numbers { i >= j or a < b }
   }
 }
-
-spec fn lists_imports(used: [Symbol], pieces: [Piece]) -> Bool {
-  opaque
-  not has_duplicate(used)
-    and every symbol: Symbol { used.has(symbol) == is_used_import(pieces, symbol) }
-}
