@@ -5,6 +5,14 @@ part of emitter
 // Text with names in it. Those in `declares` are fixed names of the nearest scope. Each of `uses`
 // means the nearest fixed name that's spelled that way, or a global one if there's none.
 pub fn raw(take content: Text, declares: [Text] = [], uses: [Text] = []) -> Fragment {
+  claim every name in declares {
+    any piece in result.pieces.value { piece is :raw_declaration(each) and each == name }
+  }
+
+  claim every name in uses {
+    any piece in result.pieces.value { piece is :raw_reference(each) and each == name }
+  }
+
   var pieces: List<Piece> = [:text(content)]
   for name in declares { pieces.push(:raw_declaration(name)) }
   for name in uses { pieces.push(:raw_reference(name)) }
