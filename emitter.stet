@@ -77,12 +77,7 @@ pub fn Emitter.render(self, file: Fragment, language: Language) -> Output fails 
   names = choose_names(scopes, globals, language)
   proof rules_are_kept(pieces, scopes, globals, names, language)
   import_text = format_imports(used_imports, names, language)
-  written = write(pieces, names, import_text, language)
-  proof if is_blank(language.indentation) {
-    output_is_written_out(written, pieces, used_imports, import_text, names, language)
-  }
-
-  Output { text: written, names }
+  Output { text: write(pieces, names, import_text, language), names }
 }
 
 // Returns the name that a symbol was given, or none if it doesn't appear in this file.
@@ -108,23 +103,16 @@ fn write(
   if not pieces.any(piece => piece is :imports) {
     writer.write(import_text)
     writer.end_line()
-    proof continues_in_parts([], import_text, if starts_a_line(import_text) { "" } else { "\n" })
   }
 
   for done, piece in pieces {
     spec so_far = header(pieces, import_text) + body_text(pieces[..done], names, import_text)
-
-    invariant every earlier in pieces[..done] {
-      not (earlier is :name(symbol) and not names.has(symbol))
-    }
 
     invariant if is_blank(language.indentation) {
       writer.indents_with_blanks() and unindented(writer.output) == unindented(so_far)
     }
 
     proof continues_in_parts([], so_far, piece_text(piece, names, import_text))
-    prove body_text(pieces[..done + 1], names, import_text)
-      == body_text(pieces[..done], names, import_text) + piece_text(piece, names, import_text)
     match piece {
       :text(content) => writer.write(content)
       :verbatim(content) => writer.write_verbatim(content)

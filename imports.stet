@@ -67,7 +67,6 @@ fn format_imports(used: [Symbol], names: Map<Symbol, Text>, language: Language) 
   }
 
   list = used.map(symbol => symbol.to_import(names[symbol]))
-  prove are_imports_of(list, used, names)
   first = list.first() else return ""
   format = language.format_imports else fail :no_import_format(first.module)
   format(list)

@@ -33,7 +33,6 @@ fn choose_names(scopes: [Scope], globals: Set<Text>, language: Language) -> Map<
   for done, request in unlucky {
     invariant named.accounts_for(unlucky[done..], scopes, language)
       and named.extends(after_exact_round)
-    invariant numbering.has_legal_names(language)
 
     if not numbering.grant(edit named.register, request, language) {
       fail :no_legal_name(request.symbol.identity.spelling)
@@ -75,11 +74,6 @@ fn name_fixed_symbols(
     is_listed(scopes, symbol) == any entry in declared { entry.0 == symbol }
   }
 
-  prove every i, a in declared {
-    every j, b in declared { i == j or a.0 != b.0 }
-  }
-
-  prove every entry in declared { are_spans_of(entry.1, entry.0, scopes) }
   spec all = declared
   for done, (symbol, spans) in take declared {
     invariant are_holders_of(fixed, symbols, scopes, language)
@@ -164,12 +158,10 @@ fn Named.grant_first_choices(
       every earlier in (old requests)[..done] { @has_served(earlier.symbol, scopes, language) }
     }
 
-    spec before = self
     prove tally(@symbols, [request], request.symbol)
       <= tally(@symbols, waiting + (old requests)[done..], request.symbol)
     is_exact = request.first_choice.text == request.symbol.identity.spelling
     is_granted = is_exact == is_exact_round and @grant_first_choice(request, scopes, language)
-    proof stays_served(before, self, scopes, language)
     if not is_granted { waiting.push(request) }
   }
 
@@ -202,7 +194,6 @@ fn Named.by_symbol(self) -> Map<Symbol, Text> {
 
   var names = Map<Symbol, Text>()
   for index, symbol in @symbols {
-    invariant every each: Symbol { names.has(each) == @symbols[..index].has(each) }
     invariant every at in 0..index { names.get(@symbols[at]) == @register.holders[at].name.text }
 
     names[symbol] = @register.holders[index].name.text
@@ -216,7 +207,6 @@ fn Language.legal_name(self, spelling: Str) -> Name {
   claim result.text.is_empty() or is_legal_name(result, self)
 
   text = @legalize(spelling)
-  prove legalizes_to(spelling, text, self)
   prove text.is_empty() or is_legal(text, self)
   Name { key: @name_key(text), text }
 }

@@ -77,10 +77,6 @@ fn Series.grant(
 
   var index = @first_index_in(spans[0].first)
   loop {
-    invariant @has_legal_names(language)
-    invariant register.holders == old register.holders
-      and identical(register.reserved, old register.reserved)
-
     if index == @names.size { @names.push(@next_name(avoided, language) else return false) }
     if register.grant(@names[index], spans) { break }
     index += 1

@@ -67,8 +67,6 @@ fn Visible.move_to(
 
   prove every symbol, outer in @symbols {
     outer != number and reaches(scopes, symbol, outer, number)
-  } by {
-    prove @symbols.get(symbol) == outer
   }
 
   open.push(number)
@@ -141,20 +139,12 @@ fn Visible.check_references(self, scopes: [Scope], number: Int, language: Langua
   proved require @is_indexed(language) and @is_from(scopes, number) and 0 <= number < scopes.size
   claim succeeds == has_sound_references(scopes, number, language)
 
-  for done, symbol in scopes[number].referenced {
-    invariant every earlier in scopes[number].referenced[..done] {
-      is_innermost(scopes, earlier, number, language)
-    }
-
+  for symbol in scopes[number].referenced {
     proof finds_innermost(self, scopes, number, symbol, language)
     @check_reference(symbol, language)
   }
 
-  for done, name in scopes[number].global_references {
-    invariant every earlier in scopes[number].global_references[..done] {
-      not sees_fixed(scopes, number, language.name_key(earlier), language)
-    }
-
+  for name in scopes[number].global_references {
     proof finds_fixed(self, scopes, number, language.name_key(name), language)
     if @fixed_named(language.name_key(name)) is not none { fail :captured(name) }
   }

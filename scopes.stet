@@ -23,17 +23,14 @@ fn find_scopes(pieces: [read Piece], used_imports: [Symbol]) -> List<Scope> fail
   }
 
   var outline = Outline { scopes: [Scope {}], open: [0] }, import_scope: Int? = none
-  proof outline_starts(outline, pieces)
   for position, piece in pieces {
+    // The outline is that of the pieces so far. proofs/outline.stet takes it on by one.
     invariant outline.open == scopes_around(pieces, position) and outline.is_of(pieces, position)
     invariant every at in 0..position { not is_misplaced(pieces, at) }
     invariant (import_scope is none) == every at in 0..position { pieces[at] is not :imports }
     invariant import_scope is none or import_scope == import_scope_of(pieces)
 
     spec before = outline
-    prove is_misplaced(pieces, position)
-      == ((piece is :imports and import_scope is not none)
-        or (piece is :outer_declaration(_) and outline.open.size == 1))
     if piece is :imports {
       if import_scope is not none { fail :imports_placed_twice }
       import_scope = outline.open[outline.open.size - 1]

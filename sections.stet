@@ -63,11 +63,9 @@ pub proof fn section_reads_as_its_contents(
       )
   }
 
-  expands_in_parts(before.pieces.value + [:section(section)], after.pieces.value, filled)
   expands_in_parts(before.pieces.value, [:section(section)], filled)
   expands_one(:section(section), filled)
   if filled.get(section) is some(content) {
-    expands_in_parts(before.pieces.value + content.pieces.value, after.pieces.value, filled)
     expands_in_parts(before.pieces.value, content.pieces.value, filled)
     more_contents_change_nothing(unnested(content.pieces.value), filled.without(section), filled)
   }

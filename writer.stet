@@ -60,7 +60,6 @@ pub fn Writer.write(edit self, text: Str) {
     invariant rest.size <= text.size and text == done + rest and @has_added(old self, done)
     invariant starts_a_line(@output) == starts_a_line(old @output + done)
 
-    proof continues_in_parts(unindented(old @output), done, rest[..end + 1])
     @write_verbatim(rest[..end + 1])
     rest = rest[end + 1..]
   }
@@ -86,7 +85,6 @@ pub fn Writer.write_verbatim(edit self, text: Str) {
   }
 
   @owed_margins.clear()
-  proof continues_in_parts([], @output, text)
   @output.add(text)
 }
 
@@ -114,7 +112,6 @@ pub fn Writer.begin_margin(edit self, margin: Str) {
   claim if is_blank(margin) { @has_added(old self, margin) }
 
   if @is_at_line_start() {
-    proof if is_blank(margin) { indentation_is_dropped(@output, margin) }
     @begin_indent(margin)
   } else {
     @write(margin)

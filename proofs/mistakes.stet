@@ -44,11 +44,7 @@ proof fn references_alike(scopes: [Scope], pieces: [Piece], at: Int, language: L
     else => false
   }
 
-  unfold is_bad_reference(pieces, at, language)
   if pieces[at] is :reference(symbol) { hiding_alike(scopes, pieces, at, symbol, language) }
-  if pieces[at] is :global_reference(name) {
-    fixed_alike(scopes, pieces, at, language.name_key(name), language)
-  }
 }
 
 proof fn hiding_alike(
@@ -64,10 +60,6 @@ proof fn hiding_alike(
   claim is_innermost(scopes, symbol, here, language) == is_reachable(pieces, at, symbol, language)
 
   seen_is_reached(scopes, pieces, at)
-  prove every home: Int {
-    is_hidden_at(pieces, at, symbol, home, language)
-      == is_hidden(scopes, symbol, home, here, language)
-  }
 }
 
 proof fn mistake_is_found(scopes: [Scope], pieces: [Piece], at: Int, language: Language) {
@@ -136,7 +128,6 @@ proof fn mistakes_alike(scopes: [Scope], pieces: [Piece], language: Language) {
 
   if not has_scope_mistake(pieces, language) {
     prove every number in 0..scopes.size { is_sound(scopes, number, language) } by {
-      unfold lists_a_symbol_twice(scopes)
       scope_is_sound(scopes, pieces, number, language)
     }
   }
@@ -145,11 +136,7 @@ proof fn mistakes_alike(scopes: [Scope], pieces: [Piece], language: Language) {
 proof fn sound_scopes_have_no_mistake(scopes: [Scope], pieces: [Piece], language: Language) {
   require describes(scopes, pieces),
     every number in 0..scopes.size { is_sound(scopes, number, language) }
-  claim not lists_a_symbol_twice(scopes) by {
-    prove every number, each in scopes { not has_duplicate(each.declared) } by {
-      prove is_sound(scopes, number, language)
-    }
-  }
+  claim not lists_a_symbol_twice(scopes)
 
   claim every at in 0..=pieces.size {
     not has_conflict(pieces, at, language) and not is_bad_reference(pieces, at, language)

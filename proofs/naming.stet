@@ -223,21 +223,12 @@ proof fn spellings_are_kept(
   claim keeps_spellings(names, scopes, globals, language)
 }
 
-proof fn stays_served(earlier: Named, later: Named, scopes: [Scope], language: Language) {
-  require later.extends(earlier)
-  claim every symbol: Symbol {
-    if earlier.has_served(symbol, scopes, language) { later.has_served(symbol, scopes, language) }
-  }
-}
-
 proof fn are_requested(named: Named, requests: [Request], scopes: [Scope], language: Language) {
   require named.accounts_for(requests, scopes, language)
   claim every symbol: Symbol {
     not is_listed(scopes, symbol)
       or named.symbols.has(symbol)
       or any request in requests { request.symbol == symbol }
-  } by {
-    prove tally(named.symbols, requests, symbol) == 1
   }
 }
 
@@ -254,7 +245,5 @@ proof fn rival_serves(named: Named, request: Request, scopes: [Scope], language:
     }
   } by {
     prove is_holder_of(holder, named.symbols[at], scopes, language)
-    prove sees(scopes, scope, request.symbol) and sees(scopes, scope, named.symbols[at])
-    prove are_seen_together(scopes, request.symbol, named.symbols[at])
   }
 }

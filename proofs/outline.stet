@@ -139,15 +139,6 @@ spec fn Outline.has_next_references(self, before: Outline, piece: Piece) -> Bool
     }
 }
 
-proof fn outline_starts(outline: Outline, pieces: [Piece]) {
-  require outline.open == [0], outline.scopes == [Scope {}]
-  claim outline.is_of(pieces, 0)
-
-  prove nearest_scope(pieces, 0) == 0
-  prove outline.has_spans_of(pieces, 0)
-  prove outline.has_declarations_of(pieces, 0)
-}
-
 proof fn outline_grows(before: Outline, after: Outline, pieces: [Piece], at: Int) {
   require 0 <= at < pieces.size, before.is_of(pieces, at)
   require after.has_next_spans(before, pieces[at]),
@@ -155,7 +146,6 @@ proof fn outline_grows(before: Outline, after: Outline, pieces: [Piece], at: Int
     after.has_next_references(before, pieces[at])
   claim after.is_of(pieces, at + 1) and after.open == scopes_around(pieces, at + 1)
 
-  unfold before.is_of(pieces, at)
   spans_grow(before, after, pieces, at)
   declarations_grow(before, after, pieces, at)
   references_grow(before, after, pieces, at)
@@ -199,40 +189,16 @@ proof fn declarations_grow(before: Outline, after: Outline, pieces: [Piece], at:
     after.has_next_declarations(before, pieces[at], at)
   claim after.has_declarations_of(pieces, at + 1)
 
-  unfold before.has_declarations_of(pieces, at)
-  unfold after.has_next_declarations(before, pieces[at], at)
   home = before.open[before.open.size - if pieces[at] is :outer_declaration(_) { 2 } else { 1 }]
-  prove every symbol: Symbol {
-    every scope: Int {
-      declares(pieces, at, symbol, scope)
-        == (scope == home and is_declared_by(symbol, pieces[at], at))
-    }
-  }
 
   if pieces[at] is :declaration(_) | :outer_declaration(_) | :raw_declaration(_)
       and after.scopes[home].declared.last() is some(added) {
     earlier = (before.scopes.get(home) else Scope {}).declared
-    prove after.scopes[home].declared == earlier + [added]
-    prove every symbol: Symbol { is_declared_by(symbol, pieces[at], at) == (symbol == added) }
     prove declares(pieces, at, added, home)
-    prove earlier.has(added) == any first in 0..at { declares(pieces, first, added, home) }
-    prove repeats_a_declaration(pieces, at + 1)
-        == (repeats_a_declaration(pieces, at) or earlier.has(added)) by {
-      unfold repeats_a_declaration(pieces, at + 1)
-      unfold repeats_a_declaration(pieces, at)
-    }
 
     duplicates_of_joined(earlier, [added])
     prove lists_a_symbol_twice(after.scopes)
-        == (lists_a_symbol_twice(before.scopes) or earlier.has(added)) by {
-      prove every number, each in before.scopes {
-        number == home or after.scopes[number].declared == each.declared
-      }
-    }
-  } else {
-    prove repeats_a_declaration(pieces, at + 1) == repeats_a_declaration(pieces, at)
-    prove every number, each in before.scopes { after.scopes[number].declared == each.declared }
-    prove lists_a_symbol_twice(after.scopes) == lists_a_symbol_twice(before.scopes)
+      == (lists_a_symbol_twice(before.scopes) or earlier.has(added))
   }
 
   prove has_declarations_so_far(after.scopes, pieces, at + 1)
@@ -241,9 +207,6 @@ proof fn declarations_grow(before: Outline, after: Outline, pieces: [Piece], at:
 proof fn duplicates_of_joined(first: [Symbol], second: [Symbol]) {
   claim has_duplicate(first + second)
     == (has_duplicate(first) or has_duplicate(second) or any symbol in second { first.has(symbol) })
-
-  prove every at, symbol in first { (first + second)[at] == symbol }
-  prove every at, symbol in second { (first + second)[first.size + at] == symbol }
 }
 
 proof fn references_grow(before: Outline, after: Outline, pieces: [Piece], at: Int) {
@@ -254,8 +217,6 @@ proof fn references_grow(before: Outline, after: Outline, pieces: [Piece], at: I
     after.has_next_references(before, pieces[at])
   claim lists_each_reference(after.scopes, pieces, at + 1)
   claim lists_only_references(after.scopes, pieces)
-
-  unfold after.has_next_references(before, pieces[at])
 }
 
 // Whether `scopes` is the outline's, with an end for the file's scope and with the imports added.
@@ -279,28 +240,17 @@ proof fn outline_ends(outline: Outline, scopes: [Scope], pieces: [Piece], used: 
   require lists_imports(used, pieces), not declares_an_import(pieces)
   claim are_nested(scopes) and has_true_spans(scopes, pieces) by {
     unfold outline.has_spans_of(pieces, pieces.size)
-    prove every scope: Int { outline.open.has(scope) == (scope == 0) }
   }
 
   claim has_true_references(scopes, pieces, pieces.size)
   claim has_true_declarations(scopes, pieces) by {
     unfold outline.has_declarations_of(pieces, pieces.size)
-    unfold lists_imports(used, pieces)
   }
 
   claim lists_a_symbol_twice(scopes) == repeats_a_declaration(pieces, pieces.size) by {
-    unfold outline.has_declarations_of(pieces, pieces.size)
-    unfold lists_imports(used, pieces)
     own = outline.scopes[import_scope_of(pieces)].declared
-    prove every symbol in used { not own.has(symbol) } by {
-      prove every at in 0..pieces.size { not declares(pieces, at, symbol, import_scope_of(pieces)) }
-    }
+    prove every symbol in used { not own.has(symbol) }
 
     duplicates_of_joined(own, used)
-    prove every number, each in scopes {
-      has_duplicate(each.declared) == has_duplicate(outline.scopes[number].declared)
-    }
   }
-
-  unfold outline.is_of(pieces, pieces.size)
 }

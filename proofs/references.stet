@@ -148,16 +148,7 @@ proof fn finds_innermost(
 
   prove every other, outer in visible.symbols { reaches(scopes, other, outer, scope) }
 
-  if visible.symbols.get(symbol) is some(home) {
-    prove reaches(scopes, symbol, home, scope)
-    prove every other: Symbol {
-      every outer: Int {
-        if reaches(scopes, other, outer, scope) { visible.symbols.get(other) == outer }
-      }
-    }
-
-    prove is_hidden(scopes, symbol, home, scope, language) == not visible.resolves(symbol, language)
-  }
+  if visible.symbols.get(symbol) is some(home) { prove reaches(scopes, symbol, home, scope) }
 }
 
 proof fn finds_fixed(visible: Visible, scopes: [Scope], scope: Int, key: Str, language: Language) {

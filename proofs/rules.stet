@@ -26,11 +26,7 @@ proof fn piece_is_listed(scopes: [Scope], pieces: [Piece], at: Int) {
 
 proof fn declared_is_listed(scopes: [Scope], pieces: [Piece]) {
   require describes(scopes, pieces)
-  claim every symbol: Symbol { is_declared(pieces, symbol) == is_listed(scopes, symbol) } by {
-    prove every home, each in scopes {
-      each.declared.has(symbol) == is_declared_in(pieces, symbol, home)
-    }
-  }
+  claim every symbol: Symbol { is_declared(pieces, symbol) == is_listed(scopes, symbol) }
 }
 
 proof fn together_alike(scopes: [Scope], pieces: [Piece], a: Symbol, b: Symbol) {
@@ -45,18 +41,12 @@ proof fn together_alike(scopes: [Scope], pieces: [Piece], a: Symbol, b: Symbol) 
   } by {
     seen_is_reached(scopes, pieces, at)
   }
-
-  prove every scope: Int {
-    if sees(scopes, scope, a) { 0 <= scope < scopes.size }
-  }
 }
 
 proof fn fixed_alike(scopes: [Scope], pieces: [Piece], at: Int, key: Str, language: Language) {
   require describes(scopes, pieces), 0 <= at <= pieces.size
   claim has_fixed_in_scope(pieces, at, key, language)
     == sees_fixed(scopes, nearest_scope(pieces, at), key, language)
-
-  seen_is_reached(scopes, pieces, at)
 }
 
 proof fn globals_alike(
@@ -76,9 +66,7 @@ proof fn globals_alike(
       globals.has(key)
     }
   } by {
-    piece_is_listed(scopes, pieces, at)
     fixed_alike(scopes, pieces, at, key, language)
-    prove uses_global(scopes, nearest_scope(pieces, at), key, language)
   }
 
   prove every number in 0..scopes.size {
@@ -97,12 +85,6 @@ proof fn global_is_written(
 ) {
   require describes(scopes, pieces), uses_global(scopes, number, key, language)
   claim is_global(pieces, key, language)
-
-  prove every at in 0..pieces.size {
-    if nearest_scope(pieces, at) == number { not has_fixed_in_scope(pieces, at, key, language) }
-  } by {
-    fixed_alike(scopes, pieces, at, key, language)
-  }
 }
 
 // All that `check_scopes` and `choose_names` claim.
@@ -127,14 +109,7 @@ proof fn rules_are_kept(
   language: Language,
 ) {
   require describes(scopes, pieces), is_well_named(scopes, globals, names, language)
-  claim are_names_legal(pieces, names, language) by {
-    declared_is_listed(scopes, pieces)
-    prove every symbol, name in names {
-      if symbol.identity.is_fixed and not is_raw(symbol) {
-        legalizes_to(name, name, language) and is_legal(name, language)
-      }
-    }
-  }
+  claim are_names_legal(pieces, names, language)
 
   claim is_nothing_shadowed(pieces, names, language)
   claim is_nothing_captured(pieces, names, language) by {
@@ -250,17 +225,4 @@ proof fn text_is_not_captured(
   prove sees_fixed(scopes, here, key, language) or uses_global(scopes, here, key, language)
   prove symbol.identity.is_fixed
   prove sees_fixed(scopes, here, key, language)
-}
-
-proof fn output_is_written_out(
-  text: Str,
-  pieces: [Piece],
-  used: List<Symbol>,
-  import_text: Text,
-  names: Map<Symbol, Text>,
-  language: Language,
-) {
-  require lists_imports(used, pieces), is_import_text(import_text, used, names, language)
-  require unindented(text) == unindented(file_text(pieces, names, import_text))
-  claim is_written_out(text, pieces, names, language)
 }

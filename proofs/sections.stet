@@ -45,8 +45,6 @@ proof fn expands_in_parts(first: [Piece], rest: [Piece], contents: SpecMap<Secti
     expanded(first, contents) + expanded(rest, contents),
   )
 
-  prove identical(unnested(first + rest), unnested(first) + unnested(rest))
-
   fills_in_parts(unnested(first), unnested(rest), contents)
 }
 

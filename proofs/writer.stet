@@ -13,7 +13,5 @@ proof fn indentation_is_dropped(text: [u8], blanks: [u8]) {
   claim unindented(text + blanks) == unindented(text)
   claim continued(unindented(text), blanks) == unindented(text)
 
-  continues_in_parts([], text, blanks)
-  prove starts_a_line(unindented(text))
   if blanks.size > 0 { indentation_is_dropped(text, blanks[..blanks.size - 1]) }
 }
