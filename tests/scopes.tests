@@ -92,3 +92,25 @@ test "a language can ignore case" {
 test "a problem's message names what it's about" {
   expect "{Problem.out_of_scope("x")}" == "`x` is used outside any scope that declares it"
 }
+
+test "each problem has a message of its own, with its subject in it" {
+  problems: List<Problem> = [
+    :unfilled_section("x"),
+    :already_filled("x"),
+    :section_inside_itself("x"),
+    :out_of_scope("x"),
+    :declared_twice("x"),
+    :no_outer_scope("x"),
+    :clashing_names("x"),
+    :captured("x"),
+    :illegal_name("x"),
+    :reserved_name("x"),
+    :no_legal_name("x"),
+    :declared_import("x"),
+    :no_import_format("x"),
+  ]
+
+  messages = problems.map(problem => "{problem}")
+  expect messages.all(message => message.contains("`x`"))
+  expect Set.of(messages).size == problems.size
+}
