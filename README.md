@@ -73,10 +73,21 @@ Two symbols compete for a name if one's scope is the other's or is inside it.
 4. The rest are numbered: `x_2`, `x_3` and so on. A numbered name is never one that any symbol in the file asked for. If `legalize` limits the length, the name is shortened to make room.
 
 ## What's proved and what's tested
-Proved:
-- The register that hands out every generated name never lets one scope see that name twice, never gives out one on its reserved list, and refuses a name for no other reason. Working out the scopes and the reserved list that it's given, and writing its names into the text, are only tested.
-- `fill` stores a section's contents and leaves the other sections alone. It fails, changing nothing, exactly when the section is already filled.
+**Proved** of `render`, for any fragment, which is a list of pieces such as text, declarations and references. The claims are at the top of `render`, and their terms are in rules.stet, mistakes.stet and meaning.stet.
+- Each declared symbol has one name. A fixed name is as you spelled it. Every name is legal and unreserved, apart from those in raw text.
+- Two symbols with one name are never in scope together, unless both names are fixed.
+- Looking a name up from where it's referred to finds the symbol that you meant. A `member` isn't looked up. No generated name captures a name that raw text uses, and nothing captures a global.
+- A symbol is renamed only if its spelling is illegal, reserved, a global of the file, or the name of another symbol that's in scope along with it.
+- A section gives the same pieces as its contents would in its place, and the rules here are about those pieces. `fill` and `append` change only their own section, and `fill` fails, changing nothing, exactly when that's already filled.
+- If `indentation` is spaces or tabs, then apart from those that lines start with, the output is your text, each symbol's name and the imports' text, in order. The imports' text is what `format_imports` makes of exactly the imported symbols that are used, each once and with its name as the alias.
+- Each of these is refused: an unfilled section or one inside itself, a reference that's out of scope or hidden by a fixed name, fixed names that clash, an illegal or reserved fixed name, a symbol that's declared where it's already in scope, a declared import, an undeclared `member`, `declare_outside` in no scope, and a second `imports()`. Nothing else is refused, unless the language has no `format_imports` or numbering gives up with `no_legal_name`.
 
-Tested, on thousands of random programs, against a model that looks up each name in the rendered text: each symbol has one legal, unreserved name; nothing is shadowed or captured; a symbol is renamed only if it can't have its spelling; the imports are those used; sections give the same output as writing in place; and rendering fails exactly when no names would do. Layout, unfilled sections and each other error have example tests. test/large.stet renders 100,000 functions, nested scopes, aliases and more, each in under a second.
+**Where the proofs stop.** They start from a fragment's pieces, and cover the calls that return, so they don't show that `render` ends or never panics. That each scope's two ends match is checked at run time. Your `Language` is trusted: whatever `legalize` returns counts as legal, unless it's empty, and `name_key` says which names are the same. As with any Stet library, the proofs are checked with the package's own uses, and `stet doc PROVE-MORE.library` says how to rely on them in yours.
 
-Your `legalize` is trusted: whatever it returns counts as legal, unless it's empty.
+**Only tested:**
+- That literals, `scope`, `declare` and the other calls make the right pieces, and that each new symbol and section is distinct. Only `raw` has a claim, that it keeps each of its names.
+- How far each line is indented, and that the later lines of verbatim text aren't.
+- Which of two rivals is renamed, how it's numbered, and that numbering finds a name. So it's also only tested that a file with sections comes out byte for byte as it would without them.
+- The order of the imports, which `Problem` is reported, and `name_of`.
+
+Thousands of random programs, in four languages, are checked against a brute-force model (tests/rules.tests). It looks each name up, writes the whole expected file, and says which errors would be true. The programs use every kind of declaration, reference, import and section. Layout and each error also have example tests. test/large.stet renders 100,000 functions, nested scopes, aliases and more, which take under a second each, though it doesn't check the time.
