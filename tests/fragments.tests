@@ -1,4 +1,5 @@
 import emitter { Fragment, indent, join, lines, text, verbatim }
+import tasks
 import ./helpers { render }
 
 test "fragments are joined in order" {
@@ -40,4 +41,14 @@ test "a fragment can be nested deeper than the stack allows" {
   var sum = text("1")
   for _ in 0..100_000 { sum = join([sum, text("1")], text("+")) }
   expect render(sum).size == 200_001
+}
+
+test "a long fragment can be added to in a task, as it would be in a server's request" {
+  size = tasks.isolated(() => {
+    var file = Fragment()
+    for _ in 0..100_000 { file.add(text("x")) }
+    render(file).size
+  })
+
+  expect size == 100_000
 }
