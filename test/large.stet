@@ -1,23 +1,41 @@
-// Renders large files, in the shapes that would take quadratic time if names were searched for
-// naively, and checks how each one ends.
+// Builds and renders large files, in the shapes that could easily take quadratic time, and checks
+// what each one costs and how it ends.
 
 import emitter {
-  Emitter, Fragment, Import, Language, ascii_identifier, declare, declare_outside, imported, scope,
+  Emitter, Fragment, Import, Language, ascii_identifier, declare, declare_outside, imported, indent,
+  lines, scope,
 }
+import tasks
 
 const count = 100_000
 
+// These are over ten times what a file needs, and far too little for quadratic work.
+const limits = tasks.Limits { cpu: :total(10s), memory: 2 << 30 }
+
 data WrongEnding { shape: Text }
+data TooCostly { shape: Text }
 
 fn format_imports(list: [Import]) -> Text { list.map(each => "use {each.alias}\n").join("") }
 
 fn eight_letters(spelling: Str) -> Text { ascii_identifier(spelling).first_bytes(8) }
 
-fn check(shape: Str, ending: Str, language: Language, build: fn(edit Emitter, edit Fragment, Int)) {
+// Each file is made in a task, as a server would make it, since some values cost more to edit
+// there.
+fn check(
+  shape: Str,
+  ending: Str,
+  language: Language,
+  build: concurrent fn(edit Emitter, edit Fragment, Int),
+) {
   start = Clock.monotonic()
-  var out = Emitter(), file = Fragment()
-  for index in 0..count { build(edit out, edit file, index) }
-  text = out.render(file, language).text
+  text = tasks.isolated(limits, () => {
+    var out = Emitter(), file = Fragment()
+    for index in 0..count { build(edit out, edit file, index) }
+    out.render(file, language).text
+  }) catch tasks.StopReport(_) {
+    fail TooCostly { shape }
+  }
+
   Console.print("{shape}: {text.size} bytes in {Clock.monotonic() - start}")
   if not text.ends_with(ending) { fail WrongEnding { shape } }
 }
@@ -66,6 +84,22 @@ fn main() {
     section = out.section("part")
     out.append(section, file)
     file = "({section})"
+  })
+
+  var maker = Emitter("maker")
+  list = maker.section("list")
+  check("one section", " {last}", language, (edit out, edit file, index) => {
+    out.append(list, " {index}")
+    file = "{list}"
+  })
+
+  check("joined one by one", "\n    {last}", language, (edit _, edit file, index) => {
+    file = lines([file, indent("{index}")])
+  })
+
+  check("every version kept", " {last}", language, (edit out, edit file, index) => {
+    out.append(out.section("version"), file)
+    file.add(" {index}")
   })
 
   check("short names", ";", Language { legalize: eight_letters }, (edit out, edit file, index) => {
