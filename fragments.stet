@@ -35,7 +35,8 @@ pub fn Fragment.new() -> Fragment { Fragment.of([]) }
 
 // Adds `more` at the end. Copies that were made earlier don't change.
 pub fn Fragment.add(edit self, take more: Fragment) {
-  @pieces.edit_value(pieces => pieces.push(:nested(more)))
+  // Pushing a piece would copy all the others in a task, or if the fragment has a copy.
+  self = Fragment.of([:nested(self), :nested(more)])
 }
 
 // Text that's written as it is, apart from the indentation of each line.

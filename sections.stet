@@ -30,13 +30,13 @@ pub fn Emitter.fill(edit self, section: Section, take content: Fragment) fails P
 // Adds to the end of a section, which then counts as filled.
 pub fn Emitter.append(edit self, section: Section, take more: Fragment) {
   spec earlier = if (old @contents).get(section) is some(content) {
-    content.pieces.value[..]
+    unnested(content.pieces.value)
   } else {
     []
   }
 
   claim @contents.get(section) is some(content)
-    and identical(content.pieces.value, earlier + [:nested(old more)])
+    and identical(unnested(content.pieces.value), earlier + unnested((old more).pieces.value))
   claim every other: Section {
     other == section or identical(@contents.get(other), (old @contents).get(other))
   }
