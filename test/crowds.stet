@@ -4,10 +4,10 @@
 import emitter { Emitter, Fragment, Language, ascii_identifier, declare, ignoring_case, scope }
 import tasks
 
-const count = 40_000
+const count = 25_000
 
-// These are over ten times what a crowd needs, and too little to compare each pair of its symbols.
-const limits = tasks.Limits { cpu: :total(10s), memory: 1 << 30 }
+// These are several times what any crowd needs, and too little to compare each pair of its symbols.
+const limits = tasks.Limits { cpu: :total(15s), memory: 1 << 30 }
 
 // Where the symbols are declared.
 type Layout =

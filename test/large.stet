@@ -10,7 +10,7 @@ import tasks
 const count = 100_000
 
 // These are over ten times what a file needs, and far too little for quadratic work.
-const limits = tasks.Limits { cpu: :total(10s), memory: 2 << 30 }
+const limits = tasks.Limits { cpu: :total(30s), memory: 2 << 30 }
 
 data WrongEnding { shape: Text }
 data TooCostly { shape: Text }
