@@ -70,7 +70,7 @@ Two symbols compete for a name if one's scope is the other's or is inside it.
 1. Fixed names and globals are never changed.
 2. Each other symbol gets its preferred spelling if that's legal, unreserved and free. Outer scopes go first, then earlier declarations, and a scope's imports go last, sorted by module.
 3. Those whose spelling was illegal get its legal form, if that's free, in the same order.
-4. The rest are numbered: `x_2`, `x_3` and so on. A numbered name is never one that any symbol in the file asked for. If `legalize` limits the length, the name is shortened to make room.
+4. The rest are numbered: `x_2`, `x_3` and so on, though a crowded file may skip some numbers. A numbered name is never one that any symbol in the file asked for. If `legalize` limits the length, the name is shortened to make room.
 
 ## What's proved and what's tested
 **Proved** of `render`, for any fragment, which is a list of pieces such as text, declarations and references. The claims are at the top of `render`, and their terms are in rules.stet, mistakes.stet and meaning.stet.

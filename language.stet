@@ -12,7 +12,8 @@ pub data Language {
   format_imports: (fn([Import]) -> Text)? = none,
   // Two names are the same if this returns the same text for them. See `ignoring_case`.
   name_key: fn(Str) -> Text = as_written,
-  // Spells a name's stand-in with a number from 2 up. The result is passed to `legalize`.
+  // Spells a name's stand-in with a number from 2 up. The result is passed to `legalize`. It has to
+  // accept any such number, since a search also tries ones that it doesn't use.
   numbered: fn(Str, Int) -> Text = with_suffix,
   // What each `indent` adds to a line.
   indentation: Text = "    ",

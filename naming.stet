@@ -22,7 +22,7 @@ fn choose_names(scopes: [Scope], globals: Set<Text>, language: Language) -> Map<
 
   var (named, requests) = name_fixed_symbols(scopes, globals, language)
   proof are_requested(named, requests, scopes, language)
-  var numbering = Numbering.new(named.register.reserved)
+  var numbering = Numbering.new()
   for holder in named.register.holders { numbering.avoid(holder.name) }
   for request in requests { numbering.avoid(request.first_choice) }
 

@@ -2,27 +2,31 @@
 
 part of emitter
 
+const first_number = 2
+
+// A search tries this many numbers in a row before it starts to skip some.
+const single_steps = 8
+
+// No file has this many names, so if they all seem taken, the language is repeating itself.
+const longest_step = 1 << 32
+
 type Numbering {
-  // Keys that are reserved, or that some symbol asked for. Leaving these out of each series once
-  // saves every scope from trying them again.
-  avoided: Set<Text>,
+  avoided: Set<Text>,                 // Keys that some symbol asked for.
   series: Map<Text, Series> = Map(),  // By stem.
 }
 
-// The numbered names for one stem, which are made as they're needed.
+// The numbered names for one stem.
 type Series {
   stem: Text,
-  next_number: Int = 2,
-  made: Set<Text>,  // The keys of the stem and of every name so far, even an avoided one.
-  names: List<Name> = [],
+  stem_key: Text,
   grants: List<Grant> = [],  // Those in the scopes around the latest one, with the innermost last.
 }
 
-// Up to the scope `last_inside`, the search starts after `names[index]`. So a thousand symbols that
-// all want `tmp` take a thousand tries between them, and yet each function starts again from 2.
-type Grant { last_inside: Int, index: Int }
+// Up to the scope `last_inside`, the search starts after `number`. So a thousand symbols that all
+// want `tmp` take a thousand tries between them, and yet each function starts again from 2.
+type Grant { last_inside: Int, number: Int }
 
-fn Numbering.new(take reserved: Set<Text>) -> Numbering { Numbering { avoided: reserved } }
+fn Numbering.new() -> Numbering { Numbering { avoided: Set() } }
 
 fn Numbering.avoid(edit self, name: Name) { @avoided.add(name.key) }
 
@@ -37,8 +41,7 @@ fn Numbering.grant(
   request: Request,
   language: Language,
 ) -> Bool {
-  proved require @has_legal_names(language)
-  claim @has_legal_names(language) and identical(register.reserved, old register.reserved)
+  claim identical(register.reserved, old register.reserved)
   claim if result {
     has_one_more(register.holders, old register.holders, request.spans, language)
   }
@@ -46,7 +49,6 @@ fn Numbering.grant(
   var stem = request.first_choice.text
   loop {
     decreases stem.size
-    invariant @has_legal_names(language)
     invariant register.holders == old register.holders
       and identical(register.reserved, old register.reserved)
 
@@ -57,7 +59,7 @@ fn Numbering.grant(
 }
 
 fn Series.new(stem: Str, language: Language) -> Series {
-  Series { stem, made: Set.of([language.legal_name(stem).key]) }
+  Series { stem, stem_key: language.legal_name(stem).key }
 }
 
 fn Series.grant(
@@ -67,46 +69,67 @@ fn Series.grant(
   avoided: Set<Text>,
   language: Language,
 ) -> Bool {
-  proved require @has_legal_names(language)
-  claim @has_legal_names(language) and identical(register.reserved, old register.reserved)
+  claim identical(register.reserved, old register.reserved)
   claim if result {
     has_one_more(register.holders, old register.holders, spans, language)
   } else {
     register.holders == old register.holders
   }
 
-  var index = @first_index_in(spans[0].first)
-  loop {
-    if index == @names.size { @names.push(@next_name(avoided, language) else return false) }
-    if register.grant(@names[index], spans) { break }
-    index += 1
-  }
+  start = @first_number_in(spans[0].first)
+  found = end_of_run(start, each => {
+    key = @name(each, language).key
+    (avoided.has(key) or not register.is_free(key, spans)) and not @is_cut_off(each, key, language)
+  })
 
-  @grants.push(Grant { last_inside: spans[0].last, index })
+  // The run ends either at a free name or where the series runs out.
+  number = found else return false
+  name = @name(number, language)
+  if name.text.is_empty() or name.key == @stem_key or avoided.has(name.key) { return false }
+  if not register.grant(name, spans) { return false }
+  @grants.push(Grant { last_inside: spans[0].last, number })
   true
 }
 
-fn Series.first_index_in(edit self, scope: Int) -> Int {
+fn Series.first_number_in(edit self, scope: Int) -> Int {
   while @grants.last() is some(latest) {
     decreases @grants.size
 
-    if scope <= latest.last_inside { return latest.index + 1 }
+    if scope <= latest.last_inside { return latest.number + 1 }
     _ = @grants.pop()
   }
 
-  0
+  first_number
 }
 
-// The series ends at the first number that gives no new name. Only so many new names can be taken
-// or avoided, so every search ends, whatever the language's functions return.
-fn Series.next_name(edit self, avoided: Set<Text>, language: Language) -> Name? {
-  claim if result is some(name) { is_legal_name(name, language) and not avoided.has(name.key) }
+fn Series.name(self, number: Int, language: Language) -> Name {
+  claim result.text.is_empty() or is_legal_name(result, language)
 
-  loop {
-    name = language.legal_name(language.numbered(@stem, @next_number))
-    if name.text.is_empty() or not @made.add(name.key) { return none }
+  language.legal_name(language.numbered(@stem, number))
+}
 
-    @next_number += 1
-    if not avoided.has(name.key) { return name }
+// Whether a number's name has lost its last digit, so that it's also the name of the number that's
+// paired with it, as 10 is with 11. Those after it have no new names to give.
+fn Series.is_cut_off(self, number: Int, key: Str, language: Language) -> Bool {
+  @name(number ^ 1, language).key == key
+}
+
+// Returns the number after a run of taken ones. That's the first from `start` that isn't taken,
+// unless a long run has gaps in it. It takes longer and longer steps and then bisects, since a run
+// can be as long as the file, and every symbol in the file may have to get past it. Returns none if
+// the run has no end.
+fn end_of_run(start: Int, is_taken: fn(Int) -> Bool) -> Int? {
+  var taken = start - 1, step = 1
+  while is_taken(taken + step) {
+    taken += step
+    if taken - start + 1 >= single_steps { step *= 2 }
+    if step > longest_step { return none }
   }
+
+  while step > 1 {
+    step /= 2
+    if is_taken(taken + step) { taken += step }
+  }
+
+  taken + 1
 }

@@ -50,15 +50,24 @@ pub fn Register.grant(edit self, name: Name, spans: [Span]) -> Bool {
     == if result { old @holders + [Holder { name, is_fixed: false, spans }] } else { old @holders }
   claim identical(@reserved, old @reserved)
 
-  if @reserved.has(name.key) { return false }
-  if @occupied.get(name.key) is some(scopes) {
-    for span in spans {
-      if scopes.find_in(span) is not none { return false }
-    }
-  }
-
+  if not @is_free(name.key, spans) { return false }
   occupy(edit @occupied, name.key, spans)
   @holders.push(Holder { name, is_fixed: false, spans })
+  true
+}
+
+// Whether a generated name with this key could be given to a symbol that's seen in `spans`.
+pub fn Register.is_free(self, key: Str, spans: [Span]) -> Bool {
+  claim result
+    == not (@reserved.has(key)
+      or any scope: Int { covers(spans, scope) and is_held(@holders, key, scope) })
+
+  if @reserved.has(key) { return false }
+  scopes = @occupied.get(key) else return true
+  for span in spans {
+    if scopes.find_in(span) is not none { return false }
+  }
+
   true
 }
 

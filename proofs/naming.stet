@@ -44,14 +44,6 @@ spec fn is_legal_name(name: Name, language: Language) -> Bool {
   is_legal(name.text, language) and name.key == language.name_key(name.text)
 }
 
-spec fn Series.has_legal_names(self, language: Language) -> Bool {
-  every name in @names { is_legal_name(name, language) }
-}
-
-spec fn Numbering.has_legal_names(self, language: Language) -> Bool {
-  every _, each in @series { each.has_legal_names(language) }
-}
-
 // Whether `now` is `before` with one more holder, which has a generated name in these spans.
 spec fn has_one_more(now: [Holder], before: [Holder], spans: [Span], language: Language) -> Bool {
   now.last() is some(added)

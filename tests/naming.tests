@@ -97,6 +97,16 @@ test "a name is shortened to fit its number within a length limit" {
   expect Set.of(many.split(' ').list()).size == 1000 and many.split(' ').all(name => name.size <= 6)
 }
 
+test "a search past many taken numbers finds the first free one, up to the last that fits" {
+  language = Language { legalize: four_letters, name_key: ignoring_case }
+  taken: List<Str> = List.filled(each(1..150), "x")
+
+  // `X` is the first of its spelling, so its search has to pass the names of all the others.
+  expect names_for(taken + ["X"], language).lower_ascii() == names_for(taken + ["x"], language)
+}
+
+fn four_letters(spelling: Str) -> Text { ascii_identifier(spelling).first_bytes(4) }
+
 fn letters_only(spelling: Str) -> Text { spelling.bytes.filter(b => b.is_letter()).utf8_lossy() }
 
 fn with_letters(name: Str, number: Int) -> Text { name + "I".repeat(number) }
@@ -109,7 +119,16 @@ test "a language with no digits can number names its own way" {
 test "running out of names is an error" {
   language = Language { legalize: letters_only }
   expect names_for(["x", "x"], language) fails :no_legal_name("x")
+  expect names_for(["xy", "xy"], language) fails :no_legal_name("xy")
   expect names_for(["42"], language) fails :no_legal_name("42")
+}
+
+fn with_one_of_three(name: Str, number: Int) -> Text { "{name}_{number % 3}" }
+
+test "a language whose numbered names repeat runs out of them" {
+  language = Language { numbered: with_one_of_three }
+  expect names_for(List.filled(7, "x"), language) == "x x_2 x_0 x_1 _2 _0 _1"
+  expect names_for(List.filled(8, "x"), language) fails :no_legal_name("x")
 }
 
 fn empty_unless_letters(spelling: Str) -> Text {
