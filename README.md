@@ -59,16 +59,18 @@ Where a `Fragment` is expected, a string literal is one, and `code("…")` makes
 | `imports()` | Where the imports go, if not at the top |
 | `global(name)`, `raw(s, declares: […], uses: […])` | Names in your own text, which generated names then avoid |
 
-**Text is never parsed.** A name that you write as plain text, such as `print`, is safe from capture only if you reserve it or write it with `global` or `raw`.
+**Text is never parsed.** A name that you write as plain text, such as `print`, is safe from capture only if you reserve it or write it with `global` or `raw`. Raw text can't refer to a symbol that may be renamed, so use `imported_fixed` for an import that it needs.
 
-`out.render(file, language)` returns an `Output`, which has the `text`, and `name_of(symbol)` for when the caller needs a name, as for a shader's uniform. Or it fails with a `Problem` (problems.stet), and returns no text. A `Language` (language.stet) has the reserved words, and your functions for making a legal identifier and formatting imports. It can also ignore case, and spell numbered names its own way.
+**Put a multi-line string's quotes inside its `verbatim`.** If verbatim text ends with a line break, whatever comes next is indented, even a closing quote.
+
+`out.render(file, language)` returns an `Output`, which has the `text`, and `name_of(symbol)` for when the caller needs a name, as for a shader's uniform. Or it fails with a `Problem` (problems.stet), and returns no text. A `Language` (language.stet) has the reserved words, and your functions for making a legal identifier and formatting imports. It can also ignore the case of ASCII letters, and spell numbered names its own way.
 
 Use a symbol or a section only with the emitter that made it. **If a program has several emitters, give each its own name,** as in `Emitter("client")`. Then a stray symbol is out of scope, and a stray section is unfilled. Emitters with the same name or with none, and copies of one emitter, can take each other's symbols and sections for their own.
 
 ## How names are chosen
 Two symbols compete for a name if one's scope is the other's or is inside it.
 1. Fixed names and globals are never changed.
-2. Each other symbol gets its preferred spelling if that's legal, unreserved and free. Outer scopes go first, then earlier declarations, and a scope's imports go last, sorted by module.
+2. Each other symbol gets its preferred spelling if that's legal, unreserved and free. Outer scopes go first, then earlier declarations, and a scope's imports go last, sorted by module. A symbol that's declared in several scopes takes its turn in the first of them, so it may beat an outer rival in another.
 3. Those whose spelling was illegal get its legal form, if that's free, in the same order.
 4. The rest are numbered: `x_2`, `x_3` and so on, though a crowded file may skip some numbers. A numbered name is never one that any symbol in the file asked for. If `legalize` limits the length, the name is shortened to make room.
 
@@ -80,14 +82,15 @@ Two symbols compete for a name if one's scope is the other's or is inside it.
 - A symbol is renamed only if its spelling is illegal, reserved, a global of the file, or the name of another symbol that's in scope along with it.
 - A section gives the same pieces as its contents would in its place, and the rules here are about those pieces. `fill` and `append` change only their own section, and `fill` fails, changing nothing, exactly when that's already filled.
 - If `indentation` is spaces or tabs, then apart from those that lines start with, the output is your text, each symbol's name and the imports' text, in order. The imports' text is what `format_imports` makes of exactly the imported symbols that are used, each once and with its name as the alias.
-- Each of these is refused: an unfilled section or one inside itself, a reference that's out of scope or hidden by a fixed name, fixed names that clash, an illegal or reserved fixed name, a symbol that's declared where it's already in scope, a declared import, an undeclared `member`, `declare_outside` in no scope, and a second `imports()`. Nothing else is refused, unless the language has no `format_imports` or numbering gives up with `no_legal_name`.
+- Each of these is refused: an unfilled section or one inside itself, a reference that's out of scope or hidden by a fixed name, fixed names that clash, an illegal or reserved fixed name, a symbol that's declared where it's already in scope, a declared import, an undeclared `member`, `declare_outside` in no scope, and a second `imports()`. Any other refusal is `no_legal_name`, or `no_import_format` in a language with no `format_imports`.
 
 **Where the proofs stop.** They start from a fragment's pieces, and cover the calls that return, so they don't show that `render` ends or never panics. That each scope's two ends match is checked at run time. Your `Language` is trusted: whatever `legalize` returns counts as legal, unless it's empty, and `name_key` says which names are the same. As with any Stet library, the proofs are checked with the package's own uses, and `stet doc PROVE-MORE.library` says how to rely on them in yours.
 
 **Only tested:**
 - That literals, `scope`, `declare` and the other calls make the right pieces, and that each new symbol and section is distinct. Only `raw` has a claim, that it keeps each of its names.
 - How far each line is indented, and that the later lines of verbatim text aren't.
-- Which of two rivals is renamed, how it's numbered, and that numbering finds a name. So it's also only tested that a file with sections comes out byte for byte as it would without them.
+- That `no_legal_name` is reported only when the numbered names have run out, and `no_import_format` only when an import is used.
+- Which of two rivals is renamed, and how it's numbered. So it's also only tested that a file with sections comes out byte for byte as it would without them.
 - The order of the imports, which `Problem` is reported, and `name_of`.
 
-Thousands of random programs, in four languages, are checked against a brute-force model (tests/rules.tests). It looks each name up, writes the whole expected file, and says which errors would be true. The programs use every kind of declaration, reference, import and section. Layout and each error also have example tests. test/large.stet renders 100,000 functions, nested scopes, aliases and more, which take under a second each, though it doesn't check the time.
+Thousands of random programs, in four languages, are checked against a brute-force model (tests/rules.tests). It looks each name up, writes the whole expected file, and says which errors would be true. The programs use every kind of declaration, reference, import and section. Layout and each error also have example tests. test/large.stet builds and renders 100,000 functions, nested scopes, aliases and more, and test/crowds.stet renders 150 kinds of file in which thousands of symbols compete for names. Each takes about a second or less when optimized, and fails if it goes over a limit on time or memory.

@@ -34,7 +34,8 @@ pub fn ascii_identifier(spelling: Str) -> Text {
 // A `name_key` for a language in which `id` and `ID` are two names.
 pub fn as_written(name: Str) -> Text { name }
 
-// A `name_key` for a language in which `id` and `ID` are one name, such as SQL or Pascal.
+// A `name_key` for a language in which `id` and `ID` are one name, such as SQL or Pascal. It
+// only knows ASCII, so `é` and `É` stay two names.
 pub fn ignoring_case(name: Str) -> Text { name.lower_ascii() }
 
 // A `numbered` that gives `name_2`, `name_3` and so on.

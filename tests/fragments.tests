@@ -26,6 +26,10 @@ test "verbatim text keeps its later lines as they are" {
   expect render(indent(lines([verbatim("'a\n b'"), text("c")])), "  ") == "  'a\n b'\n  c"
 }
 
+test "what follows verbatim text's final line break is indented" {
+  expect render(indent(join([verbatim("'a\nb\n'\n"), text("c")], "")), "  ") == "  'a\nb\n'\n  c"
+}
+
 test "adding to a fragment doesn't change its copies" {
   var list = text("a")
   before = indent(list)

@@ -73,6 +73,13 @@ test "a symbol that's declared in two scopes has a name that's free in both" {
   expect text_of(out, file) == "t_2 t_2 t"
 }
 
+test "a symbol that's declared in two scopes takes its turn in the first" {
+  var out = Emitter()
+  inner = scope(declare(out.symbol("t")))
+  outer = scope("{declare(out.symbol("t"))} {inner}")
+  expect text_of(out, "{scope(inner)} {outer}") == "t t_2 t"
+}
+
 test "names that differ only in case collide if the language ignores it" {
   language = Language { ..plain(), name_key: ignoring_case }
   expect names_for(["id", "ID", "Id", "IF"], language) == "id ID_2 Id_3 IF_2"
