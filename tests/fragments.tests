@@ -26,8 +26,8 @@ test "verbatim text keeps its later lines as they are" {
   expect render(indent(lines([verbatim("'a\n b'"), text("c")])), "  ") == "  'a\n b'\n  c"
 }
 
-test "what follows verbatim text's final line break is indented" {
-  expect render(indent(join([verbatim("'a\nb\n'\n"), text("c")], "")), "  ") == "  'a\nb\n'\n  c"
+test "what follows verbatim text's final line break isn't indented" {
+  expect render(indent(join([verbatim("'a\nb\n'\n"), text("c")], "")), "  ") == "  'a\nb\n'\nc"
 }
 
 test "adding to a fragment doesn't change its copies" {
