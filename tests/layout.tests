@@ -1,0 +1,118 @@
+// Checks the indentation of every line of random layouts. The model first splits the text into
+// lines, and then has each indent and margin shift the lines that start inside it.
+
+import emitter { Emitter, Fragment, code, declare, indent, scope, text, verbatim }
+import random
+import ./helpers { text_of }
+
+type Part =
+  | plain_text(Text)
+  | verbatim_text(Text)
+  | name
+  | indented(List<Part>)
+  | in_margin(List<Part>)
+  | in_section(List<Part>)
+
+const snippets: List<Text> = ["", "a", " a", "\n", "a\n", "\na", "a\n\n b", "a\r\n", "\r\n", "a\r"]
+
+fn random_parts(edit rng: random.Rng, depth: Int) -> List<Part> {
+  var parts = List<Part>()
+  for _ in 0..rng.below(5) {
+    parts.push(match rng.below(if depth < 4 { 12 } else { 7 }) {
+      0..=2 => :plain_text(snippets[rng.below(snippets.size)])
+      3..=5 => :verbatim_text(snippets[rng.below(snippets.size)])
+      6 => :name
+      7..=8 => :indented(random_parts(edit rng, depth + 1))
+      9..=10 => :in_margin(random_parts(edit rng, depth + 1))
+      else => :in_section(random_parts(edit rng, depth + 1))
+    })
+  }
+
+  parts
+}
+
+fn fragment_of(parts: [Part], edit out: Emitter) -> Fragment {
+  var whole = Fragment()
+  for part in parts {
+    whole.add(match part {
+      :plain_text(content) => text(content)
+      :verbatim_text(content) => verbatim(content)
+      :name => scope(declare(out.symbol("x")))
+      :indented(inner) => indent(fragment_of(inner, edit out))
+      :in_margin(inner) => code(" {fragment_of(inner, edit out)}")
+      :in_section(inner) => {
+        section = out.section("part")
+        content = fragment_of(inner, edit out)
+        out.fill(section, content)
+        code("{section}")
+      }
+    })
+  }
+
+  whole
+}
+
+data Line {
+  follows_verbatim: Bool,  // Whether the line break before it is in verbatim text.
+  indentation: Text = "",
+  margins: Text = "",  // Those that were written on this line, before its content.
+  content: Text = "",
+}
+
+fn Line.text(self) -> Text {
+  if @follows_verbatim { return @margins + @content }
+  is_empty = @content.is_empty() or @content[0] is '\n' | '\r'
+  if is_empty { @content } else { @indentation + @margins + @content }
+}
+
+fn lay_out(parts: [Part], edit page: List<Line>) {
+  for part in parts {
+    current = page.size - 1
+    has_started = not page[current].content.is_empty()
+    match part {
+      :plain_text(content) => add_content(edit page, content, is_verbatim: false)
+      :verbatim_text(content) => add_content(edit page, content, is_verbatim: true)
+      :name => add_content(edit page, "x", is_verbatim: false)
+      :indented(inner) => {
+        lay_out(inner, edit page)
+        shift(edit page, if has_started { current + 1 } else { current }, "    ")
+      }
+      :in_margin(inner) if has_started => lay_out([Part.plain_text(" ")] + inner, edit page)
+      :in_margin(inner) => {
+        page[current].margins.add(" ")
+        lay_out(inner, edit page)
+        shift(edit page, current + 1, " ")
+      }
+      :in_section(inner) => lay_out(inner, edit page)
+    }
+  }
+}
+
+fn add_content(edit page: List<Line>, content: Str, is_verbatim: Bool) {
+  for c in content.chars {
+    page[page.size - 1].content.push_char(c)
+    if c == '\n' { page.push(Line { follows_verbatim: is_verbatim }) }
+  }
+}
+
+// Indents the lines from `first` on that have started.
+fn shift(edit page: List<Line>, first: Int, spaces: Str) {
+  for edit line in page[first..] {
+    if not line.content.is_empty() { line.indentation.add(spaces) }
+  }
+}
+
+fn check_layout(seed: u64) {
+  var rng = random.new(seed), out = Emitter(), page: List<Line> = [Line { follows_verbatim: false }]
+  parts = random_parts(edit rng, 0)
+  file = fragment_of(parts, edit out)
+  lay_out(parts, edit page)
+  expect text_of(out, file) == page.map(line => line.text()).join("")
+}
+
+test "each line of any layout has the right indentation" (seed: u64) { check_layout(seed) }
+
+test "each line of the first five thousand layouts has the right indentation" {
+  set_time_limit(120s)
+  for seed in 0..5000 { check_layout(u64(seed)) }
+}
