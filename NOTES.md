@@ -2,7 +2,6 @@
 
 ## Open questions about the spec
 - **Should a symbol or section from another emitter be caught even if the caller hasn't named the emitters?** Taken as no, so `Emitter("a")` and `Emitter("b")` are told apart, and two `Emitter()` aren't, nor are copies of one emitter. If each has made the same call at the same turn, one's symbol or section passes for the other's with no error, which breaks rule 6. Only a random id could separate two `Emitter()`, and then every program that imports the package would stop building until it granted `may use Random`. Requiring a name, and making `Emitter` a `unique type`, would leave only emitters with equal names, but would break callers too.
-- **If verbatim text ends with a line break, is what follows indented?** Taken as yes, as the next statement needs. But if a string's closing quote follows, the indentation silently becomes part of the string. Not indenting would mend that, and break the next statement in Python.
 - **Should raw text's `uses` be able to mean an import that may have an alias?** Taken as no. So `raw("np.array()", uses: ["np"])` with `mention(imported_module("numpy", "np"))` imports the module as `np_2`, and leaves `np` undefined with no error. The alternative is to refuse that, or to add a fixed form of `imported_module`.
 - **Should `ignoring_case` cover letters outside ASCII?** Taken as no, which is right for Postgres, and makes no difference with the default `legalize`. Where `É` and `é` are one name, two symbols could get them, unless the caller passes a `name_key` of their own.
 - **Should numbering invent names once the numbered ones run out?** Taken as no, so it's an error though legal names remain. With a limit of two characters, the twelfth symbol that wants `ab` fails.
@@ -18,6 +17,7 @@
 5. The imports are exactly those that the output uses, each once.
 6. Clashing fixed names, a reference out of scope or an unfilled section give an error and no text.
 7. My text comes out as I wrote it, apart from indentation.
+8. Once verbatim text has written a character, no indentation is added until after a line break that's outside verbatim text.
 
 ## Other rules
 - A global that's used anywhere in a file keeps every generated name in that file from having its spelling.
@@ -29,4 +29,5 @@
 - `member` of an import writes its alias, and not the name that its module exports.
 - A symbol from an emitter with another name is a symbol like any other, and may be declared and used.
 - Each render chooses its names afresh, so a symbol may have different names in two files.
+- A literal's margin that starts the line after verbatim text's line break counts as spaces that I wrote. It stays even if the rest of that line is empty, and the later lines of its interpolation still get it.
 - An empty line is never indented, and no line break is added at the end of the output.

@@ -61,7 +61,7 @@ Where a `Fragment` is expected, a string literal is one, and `code("…")` makes
 
 **Text is never parsed.** A name that you write as plain text, such as `print`, is safe from capture only if you reserve it or write it with `global` or `raw`. Raw text can't refer to a symbol that may be renamed, so use `imported_fixed` for an import that it needs.
 
-**Put a multi-line string's quotes inside its `verbatim`.** If verbatim text ends with a line break, whatever comes next is indented, even a closing quote.
+**A line that begins at a line break in verbatim text is never indented,** even if that break is the text's last character. So `"return '''{verbatim(description)}'''"` keeps the string's value, however the description ends. Spaces that you write on that line stay, and the next line break outside verbatim text brings indentation back. If you want an indented statement next, write the line break outside the verbatim text, as in `"{verbatim(comment)}\nreturn"`.
 
 `out.render(file, language)` returns an `Output`, which has the `text`, and `name_of(symbol)` for when the caller needs a name, as for a shader's uniform. Or it fails with a `Problem` (problems.stet), and returns no text. A `Language` (language.stet) has the reserved words, and your functions for making a legal identifier and formatting imports. It can also ignore the case of ASCII letters, and spell numbered names its own way.
 

@@ -43,7 +43,8 @@ pub fn Fragment.add(edit self, take more: Fragment) {
 pub fn text(take content: Text) -> Fragment { Fragment.of([:text(content)]) }
 
 // Text whose lines after the first are never indented, such as a string that spans several lines.
-// Include the string's quotes, since what follows a final line break is indented as usual.
+// If it ends in a line break, what comes next on that line isn't indented either. So to have an
+// indented statement next, write the line break outside it.
 pub fn verbatim(take content: Text) -> Fragment { Fragment.of([:verbatim(content)]) }
 
 // Indents each line that starts inside `body` by one level. Empty lines stay empty.

@@ -8,6 +8,9 @@ pub type Writer {
   indentation: Text = "",
   open_indents: List<OpenIndent> = [],
   owed_margins: Text = "",  // Margins that ended while their line was still empty.
+
+  // Whether the last line break was in verbatim text, and only margins have been written since.
+  is_after_verbatim_break: Bool = false,
 }
 
 // The sizes of the writer's fields when an indent or a margin began.
@@ -60,22 +63,32 @@ pub fn Writer.write(edit self, text: Str) {
     invariant rest.size <= text.size and text == done + rest and @has_added(old self, done)
     invariant starts_a_line(@output) == starts_a_line(old @output + done)
 
-    @write_verbatim(rest[..end + 1])
+    @write_unsplit(rest[..end + 1])
     rest = rest[end + 1..]
   }
 
   proof continues_in_parts(unindented(old @output), text.bytes[..text.size - rest.size], rest)
-  @write_verbatim(rest)
+  @write_unsplit(rest)
 }
 
-// Writes text without indenting any line but its first.
+// Writes text without indenting any line that begins at one of its line breaks, even the last.
 pub fn Writer.write_verbatim(edit self, text: Str) {
   claim @has_added(old self, text)
   claim starts_a_line(@output) == starts_a_line(old @output + text)
   claim @output.bytes.last_items(text.size) == text
 
+  @write_unsplit(text)
+  if text.ends_with("\n") { @is_after_verbatim_break = true }
+}
+
+// Writes text in one piece, after any indentation that's due.
+fn Writer.write_unsplit(edit self, text: Str) {
+  claim @has_added(old self, text)
+  claim starts_a_line(@output) == starts_a_line(old @output + text)
+  claim @output.bytes.last_items(text.size) == text
+
   first = text.get(0) else return
-  if @is_at_line_start() and first is not '\n' | '\r' {
+  if @is_at_line_start() and not @is_after_verbatim_break and first is not '\n' | '\r' {
     proof if @indents_with_blanks() {
       indentation_is_dropped(@output, @indentation + @owed_margins)
     }
@@ -85,6 +98,7 @@ pub fn Writer.write_verbatim(edit self, text: Str) {
   }
 
   @owed_margins.clear()
+  @is_after_verbatim_break = false
   @output.add(text)
 }
 
@@ -111,7 +125,11 @@ pub fn Writer.end_indent(edit self) {
 pub fn Writer.begin_margin(edit self, margin: Str) {
   claim if is_blank(margin) { @has_added(old self, margin) }
 
-  if @is_at_line_start() {
+  if @is_after_verbatim_break {
+    // This line won't be indented, but the margin is the caller's own spaces, so it stays.
+    @begin_indent(margin)
+    @output.add(margin)
+  } else if @is_at_line_start() {
     @begin_indent(margin)
   } else {
     @write(margin)
