@@ -55,11 +55,19 @@ Where a `Fragment` is expected, a string literal is one, and `code("…")` makes
 | `declare(symbol)`, `declare_outside(symbol)` | The name, declared in the nearest scope or in the one around that |
 | `member(symbol)` | The name, for a field after a dot, where scope doesn't matter |
 | `imported(module, name)`, `imported_module(module, preferred)` | A symbol that's imported if it's used, under an alias if need be |
-| `imported_fixed(module, name)` | The same with no alias, for C or Java. `mention(symbol)` uses one without writing it |
+| `imported_fixed(module, name)`, `imported_fixed(module, name, alias)`, `imported_module_fixed(module, alias)` | The same under a fixed name, which is `alias` or else `name`. It's for raw text, or for C or Java |
+| `mention(symbol)` | A use of a symbol that writes nothing |
 | `imports()` | Where the imports go, if not at the top |
 | `global(name)`, `raw(s, declares: […], uses: […])` | Names in your own text, which generated names then avoid |
 
-**Text is never parsed.** A name that you write as plain text, such as `print`, is safe from capture only if you reserve it or write it with `global` or `raw`. Raw text can't refer to a symbol that may be renamed, so use `imported_fixed` for an import that it needs.
+**Text is never parsed.** A name that you write as plain text, such as `print`, is safe from capture only if you reserve it or write it with `global` or `raw`.
+
+**To give a snippet its module, import that under a fixed name,** and `mention` it beside the snippet:
+```stet
+snippet = raw("re.fullmatch('a+', s)", uses: ["re"])
+call = code("{mention(imported_module_fixed("re", "re"))}{snippet}")
+```
+The file gets `import re as re`, and generated names give way to it. If it's illegal, reserved, clashing or hidden where it's mentioned, `render` fails. For one name from a module, write `imported_fixed("datetime", "datetime", alias: "dt")`. Don't use `imported` or `imported_module` here. `uses` never means a symbol that may be renamed, since the snippet may mean a built-in of that spelling, so that import would become `re_2`.
 
 **A line that begins at a line break in verbatim text is never indented,** even if that break is the text's last character. So `"return '''{verbatim(description)}'''"` keeps the string's value, however the description ends. Spaces that you write on that line stay, and the next line break outside verbatim text brings indentation back. If you want an indented statement next, write the line break outside the verbatim text, as in `"{verbatim(comment)}\nreturn"`.
 

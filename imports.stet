@@ -20,16 +20,30 @@ pub fn imported_module(take module: Text, take preferred: Text) -> Symbol {
   Symbol.of(:imported(module, none), preferred, is_fixed: false)
 }
 
-// A name that can't have an alias, as in C or Java. It's a fixed name.
-pub fn imported_fixed(take module: Text, name: Str) -> Symbol {
-  Symbol.of(:imported(module, name), name, is_fixed: true)
+// A name that a module exports, under a fixed name, which is `alias` or else `name`. It suits raw
+// text, and a language such as C or Java, where an import can't be renamed.
+pub fn imported_fixed(take module: Text, name: Str, alias: Str? = none) -> Symbol {
+  claim result.identity.is_fixed and result.identity.spelling == (alias else name)
+  claim result.identity.origin is :imported(source, some(exported))
+    and source == old module
+    and exported == name
+
+  Symbol.of(:imported(module, name), alias else name, is_fixed: true)
+}
+
+// A whole module under a fixed name, such as the one that raw text calls it by.
+pub fn imported_module_fixed(take module: Text, take alias: Text) -> Symbol {
+  claim result.identity.is_fixed and result.identity.spelling == old alias
+  claim result.identity.origin is :imported(source, none) and source == old module
+
+  Symbol.of(:imported(module, none), alias, is_fixed: true)
 }
 
 // Marks where the imports are written, and so the scope that they're declared in. In a file with no
 // such mark, they come first.
 pub fn imports() -> Fragment { Fragment.of([:imports]) }
 
-// Refers to a symbol without writing it, as when raw text needs an `imported_fixed` name.
+// Refers to a symbol without writing it, as when raw text needs an import under a fixed name.
 pub fn mention(symbol: Symbol) -> Fragment { Fragment.of([:reference(symbol)]) }
 
 // Returns the imported symbols that are used. They're sorted, so that moving a use of one doesn't

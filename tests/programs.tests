@@ -2,7 +2,8 @@
 
 import emitter {
   Emitter, Fragment, Section, Symbol, code, declare, declare_outside, global, imported,
-  imported_fixed, imported_module, imports, indent, join, member, mention, raw, scope,
+  imported_fixed, imported_module, imported_module_fixed, imports, indent, join, member, mention,
+  raw, scope,
 }
 import random
 
@@ -152,7 +153,7 @@ fn Builder.raw_names(edit self) -> List<Text> {
 }
 
 fn Builder.new_thing(edit self, is_fixed: Bool) -> Int {
-  spelling = @pick(if is_fixed and @rng.below(20) > 0 { fixed_spellings } else { spellings })
+  spelling = @pick_spelling(is_fixed)
   edit out = @program.out
   symbol = if is_fixed { out.fixed_symbol(spelling) } else { out.symbol(spelling) }
   @position_of(Thing { symbol, spelling, is_fixed })
@@ -160,17 +161,19 @@ fn Builder.new_thing(edit self, is_fixed: Bool) -> Int {
 
 fn Builder.new_import(edit self) -> Int {
   is_fixed = @rng.below(5) == 0
-  spelling = @pick(if is_fixed { fixed_spellings } else { spellings })
+  spelling = @pick_spelling(is_fixed)
   module = @pick(["a", "b"])
   name: Text? = match @rng.below(4) {
-    0 if not is_fixed => none
-    1 if not is_fixed => @pick(spellings)
+    0 => none
+    1 => @pick(spellings)
     else => spelling
   }
 
   symbol = match name {
+    none if is_fixed => imported_module_fixed(module, spelling)
     none => imported_module(module, spelling)
-    some(exported) if is_fixed => imported_fixed(module, exported)
+    some(exported) if is_fixed and exported == spelling => imported_fixed(module, exported)
+    some(exported) if is_fixed => imported_fixed(module, exported, alias: spelling)
     some(exported) if exported == spelling => imported(module, exported)
     some(exported) => imported(module, exported, preferred: spelling)
   }
@@ -185,6 +188,11 @@ fn Builder.position_of(edit self, take thing: Thing) -> Int {
 }
 
 fn Builder.pick(edit self, choices: [Text]) -> Text { choices[@rng.below(choices.size)] }
+
+// A fixed name is only now and then one that may be illegal or reserved.
+fn Builder.pick_spelling(edit self, is_fixed: Bool) -> Text {
+  @pick(if is_fixed and @rng.below(20) > 0 { fixed_spellings } else { spellings })
+}
 
 fn Builder.word(self, action: Action) -> Fragment {
   match action {
