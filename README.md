@@ -84,21 +84,22 @@ Two symbols compete for a name if one's scope is the other's or is inside it.
 
 ## What's proved and what's tested
 **Proved** of `render`, for any fragment, which is a list of pieces such as text, declarations and references. The claims are at the top of `render`, and their terms are in rules.stet, mistakes.stet and meaning.stet.
-- Each declared symbol has one name. A fixed name is as you spelled it. Every name is legal and unreserved, apart from those in raw text.
+- Each declared symbol has one name. A fixed name, including an import's, is as you spelled it. Every name is legal and unreserved, apart from those in raw text.
 - Two symbols with one name are never in scope together, unless both names are fixed.
 - Looking a name up from where it's referred to finds the symbol that you meant. A `member` isn't looked up. No generated name captures a name that raw text uses, and nothing captures a global.
 - A symbol is renamed only if its spelling is illegal, reserved, a global of the file, or the name of another symbol that's in scope along with it.
 - A section gives the same pieces as its contents would in its place, and the rules here are about those pieces. `fill` and `append` change only their own section, and `fill` fails, changing nothing, exactly when that's already filled.
 - If `indentation` is spaces or tabs, then apart from those that lines start with, the output is your text, each symbol's name and the imports' text, in order. The imports' text is what `format_imports` makes of exactly the imported symbols that are used, each once and with its name as the alias.
+- If `indentation` is spaces or tabs, then from the first character of verbatim text up to the next line break outside verbatim text, the output is exactly your text, names and imports, with no indentation added.
 - Each of these is refused: an unfilled section or one inside itself, a reference that's out of scope or hidden by a fixed name, fixed names that clash, an illegal or reserved fixed name, a symbol that's declared where it's already in scope, a declared import, an undeclared `member`, `declare_outside` in no scope, and a second `imports()`. Any other refusal is `no_legal_name`, or `no_import_format` in a language with no `format_imports`.
 
 **Where the proofs stop.** They start from a fragment's pieces, and cover the calls that return, so they don't show that `render` ends or never panics. That each scope's two ends match is checked at run time. Your `Language` is trusted: whatever `legalize` returns counts as legal, unless it's empty, and `name_key` says which names are the same. As with any Stet library, the proofs are checked with the package's own uses, and `stet doc PROVE-MORE.library` says how to rely on them in yours.
 
 **Only tested:**
-- That literals, `scope`, `declare` and the other calls make the right pieces, and that each new symbol and section is distinct. Only `raw` has a claim, that it keeps each of its names.
-- How far each line is indented, and that the later lines of verbatim text aren't.
+- That literals, `scope`, `declare` and the other calls make the right pieces, and that each new symbol and section is distinct. Only three have claims: `raw` keeps each of its names, and `imported_fixed` and `imported_module_fixed` make a fixed symbol with the module, name and alias that you gave.
+- How far each line is indented, and so that indentation comes back after verbatim text.
 - That `no_legal_name` is reported only when the numbered names have run out, and `no_import_format` only when an import is used.
 - Which of two rivals is renamed, and how it's numbered. So it's also only tested that a file with sections comes out byte for byte as it would without them.
 - The order of the imports, which `Problem` is reported, and `name_of`.
 
-Thousands of random programs, in four languages, are checked against a brute-force model (tests/rules.tests). It looks each name up, writes the whole expected file, and says which errors would be true. The programs use every kind of declaration, reference, import and section. Layout and each error also have example tests. test/large.stet builds and renders 100,000 functions, nested scopes, aliases and more, and test/crowds.stet renders 150 kinds of file in which thousands of symbols compete for names. Each takes about a second or less when optimized, and fails if it goes over a limit on time or memory.
+Thousands of random programs, in four languages, are checked against a brute-force model (tests/rules.tests). It looks each name up, writes the whole expected file, and says which errors would be true. The programs use every kind of declaration, reference, import and section. Thousands of random layouts are checked against a model of each line's indentation (tests/layout.tests). Layout and each error also have example tests. test/large.stet builds and renders 100,000 functions, nested scopes, aliases and more, and test/crowds.stet renders 150 kinds of file in which thousands of symbols compete for names. Each takes about a second or less when optimized, and fails if it goes over a limit on time or memory.

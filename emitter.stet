@@ -25,11 +25,12 @@ part proofs/references
 part proofs/naming
 part proofs/rules
 part proofs/mistakes
+part proofs/verbatim
 
 import type_parts { Nothing }
 import ./register { Holder, Name, Register, covers }
 import ./scope_set { Span }
-import ./writer { Writer, continues_in_parts, is_blank, starts_a_line, unindented }
+import ./writer { Writer, continues_in_parts, first_line, is_blank, starts_a_line, unindented }
 
 // Makes symbols and sections, holds what the sections are filled with, and renders fragments.
 pub type Emitter {
@@ -99,6 +100,10 @@ fn write(
     unindented(result) == unindented(file_text(pieces, names, import_text))
   }
 
+  claim if succeeds and is_blank(language.indentation) {
+    is_verbatim_kept(result, pieces, names, import_text)
+  }
+
   var writer = Writer.new()
   if not pieces.any(piece => piece is :imports) {
     writer.write(import_text)
@@ -112,6 +117,11 @@ fn write(
       writer.indents_with_blanks() and unindented(writer.output) == unindented(so_far)
     }
 
+    invariant if is_blank(language.indentation) {
+      keeps_verbatim(writer, pieces, done, names, import_text)
+    }
+
+    spec before = writer
     proof continues_in_parts([], so_far, piece_text(piece, names, import_text))
     match piece {
       :text(content) => writer.write(content)
@@ -130,7 +140,12 @@ fn write(
       :raw_declaration(_) | :raw_reference(_) | :global_reference(_) => {}
       :nested(_) | :section(_) => panic("the pieces have been flattened")
     }
+
+    proof if is_blank(language.indentation) {
+      verbatim_stays_kept(before, writer, pieces, done, names, import_text)
+    }
   }
 
+  proof if is_blank(language.indentation) { verbatim_ends_kept(writer, pieces, names, import_text) }
   writer.finish()
 }

@@ -86,7 +86,8 @@ spec fn are_spellings_kept(pieces: [Piece], names: Map<Symbol, Text>, language: 
 }
 
 // Apart from indentation, the text is the pieces' text, with each symbol's one name wherever it's
-// written, and with what the language made of the imports that are used.
+// written, and with what the language made of the imports that are used. None of the indentation is
+// in or after verbatim text.
 spec fn is_written_out(
   text: Str,
   pieces: [Piece],
@@ -98,8 +99,56 @@ spec fn is_written_out(
       lists_imports(used, pieces)
         and is_import_text(import_text, used, names, language)
         and unindented(text) == unindented(file_text(pieces, names, import_text))
+        and is_verbatim_kept(text, pieces, names, import_text)
     }
   }
+}
+
+// Once verbatim text has written a character, nothing is added until after a line break that's
+// outside verbatim text.
+spec fn is_verbatim_kept(
+  text: [u8],
+  pieces: [Piece],
+  names: Map<Symbol, Text>,
+  import_text: Str,
+) -> Bool {
+  opaque
+  every start in 0..pieces.size {
+    if writes_verbatim(pieces[start]) {
+      any at in 0..=text.size {
+        is_written_at(
+          text,
+          at,
+          header(pieces, import_text) + body_text(pieces[..start], names, import_text),
+          up_to_plain_break(pieces[start..], names, import_text),
+        )
+      }
+    }
+  }
+}
+
+spec fn writes_verbatim(piece: Piece) -> Bool { piece is :verbatim(content) and content.size > 0 }
+
+// Whether the text has exactly `part` at this position, and apart from indentation has `before`
+// before it.
+spec fn is_written_at(text: [u8], at: Int, before: [u8], part: [u8]) -> Bool {
+  0 <= at <= text.size
+    and unindented(text[..at]) == unindented(before)
+    and appears_at(text, part, at)
+}
+
+// The pieces' text, up to and including the first line break that's outside verbatim text.
+spec fn up_to_plain_break(pieces: [Piece], names: Map<Symbol, Text>, import_text: Str) -> [u8] {
+  last = pieces.last() else return []
+  earlier = pieces[..pieces.size - 1]
+  so_far = up_to_plain_break(earlier, names, import_text)
+  if any piece in earlier { has_plain_break(piece, names, import_text) } { return so_far }
+  more = piece_text(last, names, import_text)
+  so_far + if last is :verbatim(_) { more } else { first_line(more) }
+}
+
+spec fn has_plain_break(piece: Piece, names: Map<Symbol, Text>, import_text: Str) -> Bool {
+  piece is not :verbatim(_) and piece_text(piece, names, import_text).has('\n')
 }
 
 spec fn lists_imports(used: [Symbol], pieces: [Piece]) -> Bool {

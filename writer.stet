@@ -44,6 +44,35 @@ pub spec fn Writer.has_added(self, before: Writer, text: [u8]) -> Bool {
       and unindented(@output) == continued(unindented(before.output), text))
 }
 
+// The text up to and including its first line break.
+pub spec fn first_line(text: [u8]) -> [u8] {
+  if text.find_where(byte => byte == '\n') is some(end) { text[..end + 1] } else { text }
+}
+
+// Whether the current line can get no more indentation.
+pub spec fn Writer.is_past_indentation(self) -> Bool {
+  @is_after_verbatim_break or not starts_a_line(@output)
+}
+
+// Whether this writer has only added to what it held `before`. If it was past its indentation then,
+// it went on with `text` exactly. Unless that `ends_line`, it's added no more and is still past it.
+pub spec fn Writer.has_gone_on(self, before: Writer, text: [u8], ends_line: Bool) -> Bool {
+  appears_at(@output, before.output, 0)
+    and (not before.is_past_indentation()
+      or (appears_at(@output, text, before.output.size)
+        and (ends_line
+          or (@output.size == before.output.size + text.size and @is_past_indentation()))))
+}
+
+// Whether the output ends with `text`, and has only gained indentation before that.
+pub spec fn Writer.has_ended_with(self, before: Writer, text: [u8]) -> Bool {
+  at = @output.size - text.size
+  at >= 0
+    and appears_at(@output, text, at)
+    and (not before.indents_with_blanks()
+      or unindented(@output.bytes[..at]) == unindented(before.output))
+}
+
 pub fn Writer.new() -> Writer {
   claim result.output == "" and result.indents_with_blanks()
 
@@ -53,6 +82,7 @@ pub fn Writer.new() -> Writer {
 pub fn Writer.write(edit self, text: Str) {
   claim @has_added(old self, text)
   claim starts_a_line(@output) == starts_a_line(old @output + text)
+  claim @has_gone_on(old self, first_line(text), text.bytes.has('\n'))
 
   var rest = text
   while rest.find('\n') is some(end) {
@@ -62,6 +92,11 @@ pub fn Writer.write(edit self, text: Str) {
 
     invariant rest.size <= text.size and text == done + rest and @has_added(old self, done)
     invariant starts_a_line(@output) == starts_a_line(old @output + done)
+    invariant if done.size == 0 {
+      identical(self, old self)
+    } else {
+      text.bytes.has('\n') and @has_gone_on(old self, first_line(text), true)
+    }
 
     @write_unsplit(rest[..end + 1])
     rest = rest[end + 1..]
@@ -76,6 +111,8 @@ pub fn Writer.write_verbatim(edit self, text: Str) {
   claim @has_added(old self, text)
   claim starts_a_line(@output) == starts_a_line(old @output + text)
   claim @output.bytes.last_items(text.size) == text
+  claim @has_ended_with(old self, text) and @has_gone_on(old self, text, false)
+  claim text.is_empty() or @is_past_indentation()
 
   @write_unsplit(text)
   if text.ends_with("\n") { @is_after_verbatim_break = true }
@@ -85,7 +122,8 @@ pub fn Writer.write_verbatim(edit self, text: Str) {
 fn Writer.write_unsplit(edit self, text: Str) {
   claim @has_added(old self, text)
   claim starts_a_line(@output) == starts_a_line(old @output + text)
-  claim @output.bytes.last_items(text.size) == text
+  claim @has_ended_with(old self, text) and @has_gone_on(old self, text, text.ends_with("\n"))
+  claim if (old self).is_past_indentation() { @output == old @output + text }
 
   first = text.get(0) else return
   if @is_at_line_start() and not @is_after_verbatim_break and first is not '\n' | '\r' {
@@ -110,6 +148,7 @@ pub fn Writer.end_line(edit self) {
 
 pub fn Writer.begin_indent(edit self, step: Str) {
   claim if is_blank(step) { @has_added(old self, "") }
+  claim @has_gone_on(old self, "", false)
 
   @open_indents.push(OpenIndent { output_size: @output.size, indentation_size: @indentation.size })
   @indentation.add(step)
@@ -117,6 +156,7 @@ pub fn Writer.begin_indent(edit self, step: Str) {
 
 pub fn Writer.end_indent(edit self) {
   claim @has_added(old self, "")
+  claim @has_gone_on(old self, "", false)
 
   @indentation.truncate(@pop_indent().indentation_size)
 }
@@ -124,6 +164,7 @@ pub fn Writer.end_indent(edit self) {
 // A margin is an indent at the start of a line, and plain text anywhere else.
 pub fn Writer.begin_margin(edit self, margin: Str) {
   claim if is_blank(margin) { @has_added(old self, margin) }
+  claim if is_blank(margin) { @has_gone_on(old self, margin, false) }
 
   if @is_after_verbatim_break {
     // This line won't be indented, but the margin is the caller's own spaces, so it stays.
@@ -139,6 +180,7 @@ pub fn Writer.begin_margin(edit self, margin: Str) {
 
 pub fn Writer.end_margin(edit self) {
   claim @has_added(old self, "")
+  claim @has_gone_on(old self, "", false)
 
   began = @pop_indent()
   if @output.size == began.output_size {
