@@ -83,7 +83,6 @@ proof fn verbatim_stays_kept(
 
   if writes_verbatim(pieces[done]) {
     text = piece_text(pieces[done], names, import_text)
-    prove up_to_plain_break(pieces[done..done + 1], names, import_text) == text
     prove keeps_at(after, after.output.size - text.size, pieces, done, done + 1, names, import_text)
   }
 }
@@ -102,9 +101,6 @@ proof fn one_stays_kept(
   require keeps_at(before, at, pieces, start, done, names, import_text)
   require has_written(before, after, pieces[done], names, import_text)
   claim keeps_at(after, at, pieces, start, done + 1, names, import_text)
-
-  prove pieces[start..done + 1][..done - start] == pieces[start..done]
-  prove after.output.bytes[..at] == before.output.bytes[..at]
 }
 
 proof fn verbatim_ends_kept(
