@@ -82,6 +82,8 @@ Two symbols compete for a name if one's scope is the other's or is inside it.
 3. Those whose spelling was illegal get its legal form, if that's free, in the same order.
 4. The rest are numbered: `x_2`, `x_3` and so on, though a crowded file may skip some numbers. A numbered name is never one that any symbol in the file asked for. If `legalize` limits the length, the name is shortened to make room.
 
+No other names are invented. Once the numbered ones run out, `render` fails with `no_legal_name`, even if legal names remain. With a limit of two characters, that happens to the twelfth symbol in a scope that wants `ab`.
+
 ## What's proved and what's tested
 **Proved** of `render`, for any fragment, which is a list of pieces such as text, declarations and references. The claims are at the top of `render`, and their terms are in rules.stet, mistakes.stet and meaning.stet.
 - Each declared symbol has one name. A fixed name, including an import's, is as you spelled it. Every name is legal and unreserved, apart from those in raw text.

@@ -130,6 +130,14 @@ test "running out of names is an error" {
   expect names_for(["42"], language) fails :no_legal_name("42")
 }
 
+fn two_letters(spelling: Str) -> Text { ascii_identifier(spelling).first_bytes(2) }
+
+test "no other names are invented once the numbered ones run out" {
+  language = Language { legalize: two_letters }
+  expect names_for(List.filled(11, "ab"), language) == "ab a_ _2 _3 _4 _5 _6 _7 _8 _9 _1"
+  expect names_for(List.filled(12, "ab"), language) fails :no_legal_name("ab")
+}
+
 fn with_one_of_three(name: Str, number: Int) -> Text { "{name}_{number % 3}" }
 
 test "a language whose numbered names repeat runs out of them" {
