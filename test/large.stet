@@ -2,8 +2,8 @@
 // what each one costs and how it ends.
 
 import emitter {
-  Emitter, Fragment, Import, Language, ascii_identifier, declare, declare_outside, imported, indent,
-  lines, scope,
+  Emitter, Fragment, Import, Language, ascii_identifier, code, declare, declare_outside, imported,
+  imported_module_fixed, indent, lines, mention, raw, scope, verbatim,
 }
 import tasks
 
@@ -78,6 +78,16 @@ fn main() {
 
   check("aliases", " get_{count}", language, (edit _, edit file, index) => {
     file.add(" {imported("module{index.zero_pad(6)}", "get")}")
+  })
+
+  check("fixed imports", " m{last} m{last}_2", language, (edit out, edit file, index) => {
+    name = "m{index}"
+    file.add(" {mention(imported_module_fixed("module{index}", name))}{raw(name, uses: [name])}")
+    file.add(" {declare(out.symbol(name))}")
+  })
+
+  check("verbatim strings", "    '{last}\n  '\n", language, (edit _, edit file, index) => {
+    file.add(indent("'{verbatim("{index}\n")}{code("  {"'"}")}\n"))
   })
 
   check("nested sections", "))", language, (edit out, edit file, _) => {
