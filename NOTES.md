@@ -1,10 +1,11 @@
 # Notes
 
 ## Open questions about the spec
-None.
+1. Which goes first when an import that I spelled out and an import between my files are rivals, and both name the same module? For now mine does, so it keeps the alias that it would have had alone.
+2. If several files have mistakes, should the error be about the first of them in my order? For now it may be about any of them.
 
 ## Rules that must always hold
-1. Each symbol has one name everywhere it appears, and that name is legal and not reserved.
+1. Each symbol has one name everywhere it appears in a file, and that name is legal and not reserved. The exception is a `member` that another file declares, which has the name that it's declared under.
 2. No generated name shadows another name, is shadowed by one, or captures a reference. That includes the names that raw text declares or uses.
 3. A symbol keeps its preferred spelling whenever that's available.
 4. Filling a section later gives the same output as writing it in place.
@@ -13,6 +14,10 @@ None.
 7. My text comes out as I wrote it, apart from indentation.
 8. Once verbatim text has written a character, no indentation is added until after a line break that's outside verbatim text.
 9. An import under a fixed name has exactly that name, or I get an error and no text.
+10. Every import between my files asks for exactly the name that its module declares the symbol under, so each reference reaches the symbol that I meant.
+11. A symbol has one name in all the files that declare it.
+12. Adding a file changes no other file's text, unless it declares a symbol that another file declares too.
+13. If any file has a mistake, I get an error that tells me its module, and no text for any file.
 
 ## Other rules
 - A global that's used anywhere in a file keeps every generated name in that file from having its spelling.
@@ -25,11 +30,16 @@ None.
 - Imports are declared in the scope that holds `imports()`, and a second `imports()` in a file is an error.
 - Asking for one import with two aliases, whether preferred or fixed, or as both fixed and not, makes two symbols, and each is imported.
 - Raw text's `uses` finds an import under a fixed name, and never means one that may be renamed, since the text may mean a built-in of that spelling.
-- `member` of an import writes its alias, and not the name that its module exports.
+- `member` of an import that I spelled out writes its alias, and not the name that its module exports.
 - A symbol from an emitter with another name is a symbol like any other, and may be declared and used.
 - Emitters with the same name or none, and copies of one emitter, needn't be told apart. One's symbol or section may pass for another's with no error, as an exception to rule 6.
 - `ignoring_case` knows only ASCII, so `É` and `é` are two names unless the caller passes a `name_key` of their own.
 - Numbering invents no other names once the numbered ones run out. That's an error even if legal names remain.
-- Each render chooses its names afresh, so a symbol may have different names in two files.
+- Each render chooses its names afresh, so a symbol may have different names in two files that aren't rendered together.
+- An import that I spell out, and an import between my files, are two imports even if they ask for the same name. Mine is listed first.
+- A file may import a symbol that one file exports and others declare only in inner scopes.
+- An illegal or reserved fixed name is the mistake of the first file that declares it, and not of one that imports it from there. So is a symbol that no legal name is left for, unless it's the alias that has none.
+- A number that a shared symbol passes over for another file's sake stays free for this file's other symbols.
+- A module name may be any text, even none, and two are the same only if they're spelled exactly alike.
 - A literal's margin that starts the line after verbatim text's line break counts as spaces that I wrote. It stays even if the rest of that line is empty, and the later lines of its interpolation still get it.
 - An empty line is never indented, and no line break is added at the end of the output.
