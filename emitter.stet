@@ -15,6 +15,7 @@ part scopes
 part references
 part naming
 part numbering
+part files
 part meaning
 part rules
 part mistakes

@@ -18,6 +18,10 @@ pub type Problem =
   | declared_import(Text)
   | no_import_format(Text)
   | imports_placed_twice
+  | duplicate_module(Text)
+
+// What's wrong with one of the files that are rendered together.
+pub data FileProblem { module: Text, problem: Problem }
 
 Problem is Shown {
   fn text(self) -> Text {
@@ -37,6 +41,11 @@ Problem is Shown {
       :declared_import(name) => "`{name}` is imported, so it can't be declared"
       :no_import_format(module) => "`{module}` is used, but the language has no `format_imports`"
       :imports_placed_twice => "the file has more than one place for its imports"
+      :duplicate_module(module) => "two files both have the module name `{module}`"
     }
   }
+}
+
+FileProblem is Shown {
+  fn text(self) -> Text { "in module `{@module}`: {@problem}" }
 }
