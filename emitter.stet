@@ -16,6 +16,7 @@ part references
 part naming
 part numbering
 part files
+part joint_naming
 part meaning
 part rules
 part mistakes
@@ -76,7 +77,7 @@ pub fn Emitter.render(self, file: Fragment, language: Language) -> Output fails 
   proof mistakes_alike(scopes, pieces, language)
   proof declared_is_listed(scopes, pieces)
   globals = check_scopes(scopes, language)
-  names = choose_names(scopes, globals, language)
+  names = choose_names(scopes, globals, language) catch unnamed { fail unnamed.problem }
   proof rules_are_kept(pieces, scopes, globals, names, language)
   import_text = format_imports(used_imports, names, language)
   Output { text: write(pieces, names, import_text, language), names }

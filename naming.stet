@@ -9,22 +9,25 @@ type Request { symbol: Symbol, first_choice: Name, spans: List<Span> }
 // The names that have been given so far. `symbols` is in the order of the register's holders.
 type Named { register: Register, symbols: List<Symbol> }
 
+// A symbol that can't be given a name, and why.
+type Unnamed { symbol: Symbol, problem: Problem }
+
+// The scopes are those of one file, or of several in a row. `globals` holds for all of them.
 fn choose_names(scopes: [Scope], globals: Set<Text>, language: Language) -> Map<Symbol, Text>
-    fails Problem {
+    fails Unnamed {
   claim if succeeds { gives_good_names(result, scopes, globals, language) }
   claim if succeeds { shadows_nothing(result, scopes, language) }
   claim if succeeds { keeps_spellings(result, scopes, globals, language) }
-  claim if fails problem {
-    problem is :no_legal_name(_) or any symbol: Symbol {
-      is_listed(scopes, symbol) and has_bad_fixed_name(symbol, language)
-    }
+  claim if fails unnamed {
+    unnamed.problem is :no_legal_name(_)
+      or (is_listed(scopes, unnamed.symbol) and has_bad_fixed_name(unnamed.symbol, language))
   }
 
   var (named, requests) = name_fixed_symbols(scopes, globals, language)
   proof are_requested(named, requests, scopes, language)
-  var numbering = Numbering.new()
-  for holder in named.register.holders { numbering.avoid(holder.name) }
-  for request in requests { numbering.avoid(request.first_choice) }
+  var numbering = Numbering.new(scopes)
+  for holder in named.register.holders { numbering.avoid(holder.name, holder.spans) }
+  for request in requests { numbering.avoid(request.first_choice, request.spans) }
 
   // Spellings that were legal already go first, so that `a-b` doesn't take the name of `a_b`.
   waiting = named.grant_first_choices(requests, is_exact_round: true, proof_only(scopes), language)
@@ -35,7 +38,10 @@ fn choose_names(scopes: [Scope], globals: Set<Text>, language: Language) -> Map<
       and named.extends(after_exact_round)
 
     if not numbering.grant(edit named.register, request, language) {
-      fail :no_legal_name(request.symbol.identity.spelling)
+      fail Unnamed {
+        symbol: request.symbol,
+        problem: :no_legal_name(request.symbol.identity.spelling),
+      }
     }
 
     named.symbols.push(request.symbol)
@@ -52,7 +58,7 @@ fn name_fixed_symbols(
   scopes: [Scope],
   globals: Set<Text>,
   language: Language,
-) -> (Named, List<Request>) fails Problem {
+) -> (Named, List<Request>) fails Unnamed {
   claim if succeeds {
     result.0.accounts_for(result.1, scopes, language) and result.0.reserves(globals, language)
   }
@@ -61,10 +67,8 @@ fn name_fixed_symbols(
     every symbol in result.0.symbols { symbol.identity.is_fixed }
   }
 
-  claim if fails {
-    any symbol: Symbol {
-      is_listed(scopes, symbol) and has_bad_fixed_name(symbol, language)
-    }
+  claim if fails unnamed {
+    is_listed(scopes, unnamed.symbol) and has_bad_fixed_name(unnamed.symbol, language)
   }
 
   reserved = Set.of(language.reserved.map(word => language.name_key(word)))
@@ -85,7 +89,11 @@ fn name_fixed_symbols(
 
     spelling = symbol.identity.spelling
     if symbol.identity.is_fixed {
-      fixed.push(Holder { name: fixed_name(symbol, reserved, language), is_fixed: true, spans })
+      name = fixed_name(symbol, reserved, language) catch problem {
+        fail Unnamed { symbol, problem }
+      }
+
+      fixed.push(Holder { name, is_fixed: true, spans })
       symbols.push(symbol)
     } else {
       requests.push(Request { symbol, first_choice: language.legal_name(spelling), spans })

@@ -11,9 +11,12 @@ const single_steps = 8
 const longest_step = 1 << 32
 
 type Numbering {
-  avoided: Set<Text>,                 // Keys that some symbol asked for.
+  avoided: Avoided,
   series: Map<Text, Series> = Map(),  // By stem.
 }
+
+// The keys that some symbol asked for, in each file.
+type Avoided { file_of_scope: List<Int> = [], keys: List<Set<Text>> = [] }
 
 // The numbered names for one stem.
 type Series {
@@ -26,9 +29,29 @@ type Series {
 // want `tmp` take a thousand tries between them, and yet each function starts again from 2.
 type Grant { last_inside: Int, number: Int }
 
-fn Numbering.new() -> Numbering { Numbering { avoided: Set() } }
+// A scope that's inside no other begins a file.
+fn Numbering.new(scopes: [Scope]) -> Numbering {
+  var avoided = Avoided {}
+  for number, each in scopes {
+    if number == avoided.file_of_scope.size {
+      avoided.file_of_scope.grow_to(each.last_inside + 1, avoided.keys.size)
+      avoided.keys.push(Set())
+    }
+  }
 
-fn Numbering.avoid(edit self, name: Name) { @avoided.add(name.key) }
+  Numbering { avoided }
+}
+
+fn Numbering.avoid(edit self, name: Name, spans: [Span]) {
+  for span in spans { @avoided.keys[@avoided.file_of(span)].add(name.key) }
+}
+
+fn Avoided.file_of(self, span: Span) -> Int { @file_of_scope[span.first] }
+
+// Whether the key was asked for in any of the files that these spans are in.
+fn Avoided.has(self, key: Str, spans: [Span]) -> Bool {
+  spans.any(span => @keys[@file_of(span)].has(key))
+}
 
 // Returns false if the language has no name left. Requests have to come in the order of their
 // first scopes.
@@ -66,7 +89,7 @@ fn Series.grant(
   edit self,
   edit register: Register,
   spans: [Span],
-  avoided: Set<Text>,
+  avoided: Avoided,
   language: Language,
 ) -> Bool {
   claim identical(register.reserved, old register.reserved)
@@ -79,15 +102,19 @@ fn Series.grant(
   start = @first_number_in(spans[0].first)
   found = end_of_run(start, each => {
     key = @name(each, language).key
-    (avoided.has(key) or not register.is_free(key, spans)) and not @is_cut_off(each, key, language)
+    (avoided.has(key, spans) or not register.is_free(key, spans))
+      and not @is_cut_off(each, key, language)
   })
 
   // The run ends either at a free name or where the series runs out.
   number = found else return false
   name = @name(number, language)
-  if name.text.is_empty() or name.key == @stem_key or avoided.has(name.key) { return false }
+  if name.text.is_empty() or name.key == @stem_key or avoided.has(name.key, spans) { return false }
   if not register.grant(name, spans) { return false }
-  @grants.push(Grant { last_inside: spans[0].last, number })
+
+  // A symbol of several files may have passed over numbers that are still free in this one.
+  is_shared = avoided.file_of(spans[0]) != avoided.file_of(spans[spans.size - 1])
+  if not is_shared { @grants.push(Grant { last_inside: spans[0].last, number }) }
   true
 }
 

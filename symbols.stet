@@ -7,8 +7,11 @@ pub type Symbol { identity: Frozen<Identity> }
 
 data Identity { origin: Origin, spelling: Text, is_fixed: Bool }
 
-// A name in raw text is told apart from others by its position in the file.
-type Origin = made(Id) | raw_text(Int) | imported(module: Text, name: Text?)
+type Origin =
+  | made(Id)
+  | raw_text(Int)  // A name in raw text is told apart from others by its position in the file.
+  | imported(module: Text, name: Text?)
+  | alias(file: Int, symbol: Symbol)  // Stands in for one file's import while names are chosen.
 
 fn Symbol.of(take origin: Origin, take spelling: Text, is_fixed: Bool) -> Symbol {
   Symbol { identity: Frozen.of(Identity { origin, spelling, is_fixed }) }
