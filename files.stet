@@ -6,19 +6,30 @@ part of emitter
 pub data File { module: Text, fragment: Fragment }
 
 // A file that's been checked, and is waiting for its names.
-type Draft { used_imports: List<Symbol>, scopes: List<Scope>, globals: Set<Text> }
+type Draft {
+  borrowed: Set<Symbol>,       // What it imports from the other files.
+  used_imports: List<Symbol>,  // Those, and the imports that the caller spelled out.
+  scopes: List<Scope>,
+  globals: Set<Text>,
+}
 
-// Renders files together, and returns an output for each, in their order. A symbol that several of
-// them declare has one name.
+// Renders files together, and returns an output for each, in their order. A file imports what it
+// uses from the outermost scopes of the others, and a symbol that several declare has one name.
 pub fn Emitter.render_all(self, files: [File], language: Language) -> List<Output>
     fails FileProblem {
   check_modules(files)
-  flat =
-    files.map(file => flatten(file.fragment, @contents) catch problem { fail file.blame(problem) })
+  flat = files.map(file => {
+    flatten(file.fragment, @contents) catch problem { fail file.blame(problem) }
+  })
 
+  directory = Directory(flat)
   var drafts = List<Draft>()
   for number, file in files {
-    drafts.push(Draft.new(flat[number], language) catch problem { fail file.blame(problem) })
+    draft = Draft(number, flat[number], files, directory, language) catch problem {
+      fail file.blame(problem)
+    }
+
+    drafts.push(draft)
   }
 
   names = choose_all_names(drafts, language) catch unnamed {
@@ -27,7 +38,8 @@ pub fn Emitter.render_all(self, files: [File], language: Language) -> List<Outpu
 
   var outputs = List<Output>()
   for number, file in files {
-    output = drafts[number].finish(flat[number], names[number], language) catch problem {
+    sources = directory.sources_for(number, flat[number], files, names)
+    output = drafts[number].finish(flat[number], names[number], sources, language) catch problem {
       fail file.blame(problem)
     }
 
@@ -37,19 +49,34 @@ pub fn Emitter.render_all(self, files: [File], language: Language) -> List<Outpu
   outputs
 }
 
-fn Draft.new(pieces: [read Piece], language: Language) -> Draft fails Problem {
-  used_imports = gather_imports(pieces)
+fn Draft.new(
+  file: Int,
+  pieces: [read Piece],
+  files: [File],
+  directory: Directory,
+  language: Language,
+) -> Draft fails Problem {
+  spelled_out = gather_imports(pieces)
+  borrowed = directory.borrowed_by(file, pieces)
+  used_imports = directory.in_turn(spelled_out, borrowed, files)
   scopes = find_scopes(pieces, used_imports)
-  Draft { used_imports, globals: check_scopes(scopes, language), scopes }
+  globals = check_scopes(scopes, language)
+  Draft { borrowed, used_imports, scopes, globals }
 }
 
 fn Draft.finish(
   self,
   pieces: [read Piece],
   take names: Map<Symbol, Text>,
+  sources: Map<Symbol, Source>,
   language: Language,
 ) -> Output fails Problem {
-  import_text = format_imports(@used_imports, names, language)
+  listed = @used_imports.sorted_by(symbol => {
+    each = symbol.to_import("", sources)
+    (each.module, each.name is not none, each.name else "")
+  })
+
+  import_text = format_imports(listed, names, sources, language)
   Output { text: write(pieces, names, import_text, language), names }
 }
 

@@ -68,19 +68,23 @@ fn gather_imports(pieces: [read Piece]) -> List<Symbol> fails Problem {
   }
 
   used.into_list().sorted_by(symbol => {
-    each = symbol.to_import(symbol.identity.spelling)
+    each = symbol.to_import(symbol.identity.spelling, Map())
     (each.module, each.name is not none, each.name else "", each.alias, symbol.identity.is_fixed)
   })
 }
 
-fn format_imports(used: [Symbol], names: Map<Symbol, Text>, language: Language) -> Text
-    fails Problem {
+fn format_imports(
+  used: [Symbol],
+  names: Map<Symbol, Text>,
+  sources: Map<Symbol, Source>,
+  language: Language,
+) -> Text fails Problem {
   claim if succeeds { is_import_text(result, used, names, language) }
   claim if fails problem {
     problem is :no_import_format(_) and language.format_imports is none
   }
 
-  list = used.map(symbol => symbol.to_import(names[symbol]))
+  list = used.map(symbol => symbol.to_import(names[symbol], sources))
   first = list.first() else return ""
   format = language.format_imports else fail :no_import_format(first.module)
   format(list)
@@ -88,7 +92,8 @@ fn format_imports(used: [Symbol], names: Map<Symbol, Text>, language: Language) 
 
 fn Symbol.is_imported(self) -> Bool { @identity.origin is :imported(_, _) }
 
-fn Symbol.to_import(self, take alias: Text) -> Import {
-  :imported(module, name) = @identity.origin else panic("only imported symbols are gathered")
-  Import { module, name, alias }
+fn Symbol.to_import(self, take alias: Text, sources: Map<Symbol, Source>) -> Import {
+  if @identity.origin is :imported(module, name) { return Import { module, name, alias } }
+  source = sources.get(self) else panic("any other import is from one of the files")
+  Import { module: source.module, name: source.name, alias }
 }

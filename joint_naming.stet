@@ -33,7 +33,7 @@ fn Draft.global_symbols(self, language: Language) -> List<Symbol> {
 
 // Each file chooses its own alias for an import, so in the joined scopes that's a symbol apart.
 fn Draft.stand_in(self, symbol: Symbol, file: Int) -> Symbol {
-  if symbol.identity.is_fixed or symbol.identity.origin is :made(_) { return symbol }
+  if symbol.identity.is_fixed or (symbol.is_made() and not @borrowed.has(symbol)) { return symbol }
   Symbol.of(:alias(file, symbol), symbol.identity.spelling, is_fixed: false)
 }
 
@@ -46,9 +46,11 @@ fn Draft.names_from(self, chosen: Map<Symbol, Text>, file: Int) -> Map<Symbol, T
   names
 }
 
-// Returns the first file that declares this symbol of the joined scopes.
+// Returns the first file that declares this symbol of the joined scopes. Those that import it under
+// its fixed name aren't to blame for that name.
 fn find_declarer(drafts: [Draft], wanted: Symbol) -> Int {
   for file, draft in drafts {
+    if draft.borrowed.has(wanted) { continue }
     if draft.scopes.any(
       each => each.declared.any(symbol => draft.stand_in(symbol, file) == wanted)
     ) {

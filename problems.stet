@@ -19,6 +19,7 @@ pub type Problem =
   | no_import_format(Text)
   | imports_placed_twice
   | duplicate_module(Text)
+  | ambiguous_import(Text)
 
 // What's wrong with one of the files that are rendered together.
 pub data FileProblem { module: Text, problem: Problem }
@@ -42,6 +43,7 @@ Problem is Shown {
       :no_import_format(module) => "`{module}` is used, but the language has no `format_imports`"
       :imports_placed_twice => "the file has more than one place for its imports"
       :duplicate_module(module) => "two files both have the module name `{module}`"
+      :ambiguous_import(name) => "`{name}` can't be imported, since more than one file exports it"
     }
   }
 }

@@ -17,6 +17,8 @@ fn Symbol.of(take origin: Origin, take spelling: Text, is_fixed: Bool) -> Symbol
   Symbol { identity: Frozen.of(Identity { origin, spelling, is_fixed }) }
 }
 
+fn Symbol.is_made(self) -> Bool { @identity.origin is :made(_) }
+
 pub Symbol is Equal
 
 pub Symbol is ToFragment {
