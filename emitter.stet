@@ -80,7 +80,7 @@ pub fn Emitter.render(self, file: Fragment, language: Language) -> Output fails 
   globals = check_scopes(scopes, language)
   names = choose_names(scopes, globals, language) catch unnamed { fail unnamed.problem }
   proof rules_are_kept(pieces, scopes, globals, names, language)
-  import_text = format_imports(used_imports, names, Map(), language)
+  import_text = format_imports(used_imports, names, Map(), "", language)
   Output { text: write(pieces, names, import_text, language), names }
 }
 

@@ -39,7 +39,13 @@ pub fn Emitter.render_all(self, files: [File], language: Language) -> List<Outpu
   var outputs = List<Output>()
   for number, file in files {
     sources = directory.sources_for(number, flat[number], files, names)
-    output = drafts[number].finish(flat[number], names[number], sources, language) catch problem {
+    output = drafts[number].finish(
+      flat[number],
+      names[number],
+      sources,
+      file.module,
+      language,
+    ) catch problem {
       fail file.blame(problem)
     }
 
@@ -69,6 +75,7 @@ fn Draft.finish(
   pieces: [read Piece],
   take names: Map<Symbol, Text>,
   sources: Map<Symbol, Source>,
+  module: Str,
   language: Language,
 ) -> Output fails Problem {
   listed = @used_imports.sorted_by(symbol => {
@@ -76,7 +83,7 @@ fn Draft.finish(
     (each.module, each.name is not none, each.name else "")
   })
 
-  import_text = format_imports(listed, names, sources, language)
+  import_text = format_imports(listed, names, sources, module, language)
   Output { text: write(pieces, names, import_text, language), names }
 }
 

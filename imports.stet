@@ -77,6 +77,7 @@ fn format_imports(
   used: [Symbol],
   names: Map<Symbol, Text>,
   sources: Map<Symbol, Source>,
+  importer: Str,
   language: Language,
 ) -> Text fails Problem {
   claim if succeeds { is_import_text(result, used, names, language) }
@@ -86,6 +87,7 @@ fn format_imports(
 
   list = used.map(symbol => symbol.to_import(names[symbol], sources))
   first = list.first() else return ""
+  if language.format_imports_for is some(format_for) { return format_for(importer, list) }
   format = language.format_imports else fail :no_import_format(first.module)
   format(list)
 }

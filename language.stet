@@ -17,6 +17,9 @@ pub data Language {
   numbered: fn(Str, Int) -> Text = with_suffix,
   // What each `indent` adds to a line.
   indentation: Text = "    ",
+  // Is used in place of `format_imports`, and is also told the module that it's writing for, so it
+  // can spell a relative path. That's empty for a file that's rendered by itself.
+  format_imports_for: (fn(Str, [Import]) -> Text)? = none,
 }
 
 // Makes an identifier as C spells them. Each character that isn't an ASCII letter or digit becomes

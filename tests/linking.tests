@@ -1,6 +1,6 @@
 import emitter {
-  Emitter, FileProblem, Language, code, declare, declare_outside, global, imported, imported_module,
-  imports, join, mention, raw, scope,
+  Emitter, FileProblem, Import, Language, code, declare, declare_outside, global, imported,
+  imported_module, imports, join, mention, raw, scope,
 }
 import ./helpers { file, python, texts_of }
 
@@ -162,4 +162,34 @@ test "an import between files needs a format" {
     module: "b",
     problem: :no_import_format("a"),
   }
+}
+
+fn with_importer(module: Str, list: [Import]) -> Text {
+  list.map(each => "{module}<{each.module}\n").join("")
+}
+
+test "a format can learn which module it's writing for" {
+  var out = Emitter()
+  (user, team) = (out.symbol("User"), out.symbol("Team"))
+  users = file("users", "{declare(user)} {team}")
+  teams = file("teams", "{declare(team)} {user} {user}")
+  language = Language { ..each(Language {}, python()), format_imports_for: with_importer }
+  expect texts_of(out, [users, teams], language)
+    == ["users<teams\nUser Team", "teams<users\nTeam User User"]
+
+  loads = code("{imported("json", "loads")}")
+  expect texts_of(out, [file("a", loads)], language) == ["a<json\nloads"]
+  expect out.render(loads, language).text == "<json\nloads"
+}
+
+// A pattern like this stops compiling if `Import` gains a field.
+fn taking_apart(list: [Import]) -> Text {
+  list.map((Import { module, name, alias }) => "{module}.{name else ""}={alias}").join("")
+}
+
+test "a format that takes each import apart still works" {
+  var out = Emitter()
+  x = out.symbol("x")
+  language = Language { format_imports: taking_apart }
+  expect texts_of(out, [file("a", declare(x)), file("b", "{x}")], language) == ["x", "a.x=x\nx"]
 }
