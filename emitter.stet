@@ -46,7 +46,11 @@ pub type Emitter {
 data Id { emitter: Frozen<Text>, number: Int }
 
 // A rendered file.
-pub type Output { pub readonly text: Text, names: Map<Symbol, Text> }
+pub type Output {
+  pub readonly text: Text,
+  names: Map<Symbol, Text>,
+  sources: Map<Symbol, Source> = Map(),  // Of the symbols that it uses from other files.
+}
 
 // If a program has several emitters, give each its own name. Then one's symbols and sections are
 // never taken for another's. The name doesn't appear in the output.
@@ -69,7 +73,7 @@ pub fn Emitter.render(self, file: Fragment, language: Language) -> Output fails 
   claim if succeeds { is_nothing_captured(whole, result.names, language) }
   claim if succeeds { are_spellings_kept(whole, result.names, language) }
   claim if succeeds and is_blank(language.indentation) {
-    is_written_out(result.text, whole, result.names, language)
+    is_written_out(result.text, whole, result.names, Map(), language)
   }
 
   pieces = flatten(file, @contents)
@@ -81,11 +85,14 @@ pub fn Emitter.render(self, file: Fragment, language: Language) -> Output fails 
   names = choose_names(scopes, globals, language) catch unnamed { fail unnamed.problem }
   proof rules_are_kept(pieces, scopes, globals, names, language)
   import_text = format_imports(used_imports, names, Map(), "", language)
-  Output { text: write(pieces, names, import_text, language), names }
+  Output { text: write(pieces, names, Map(), import_text, language), names }
 }
 
-// Returns the name that a symbol was given, or none if it doesn't appear in this file.
-pub fn Output.name_of(self, symbol: Symbol) -> Str? { (try @names.get(symbol))[..] }
+// Returns the name that a symbol was given, or none if it doesn't appear in this file. For
+// another file's symbol, that's its alias if it's imported, and otherwise its name as a member.
+pub fn Output.name_of(self, symbol: Symbol) -> Str? {
+  if @names.get(symbol) is some(name) { name[..] } else { (try @sources.get(symbol)).name[..] }
+}
 
 fn Emitter.next_id(edit self) -> Id {
   @last_number += 1
@@ -95,16 +102,21 @@ fn Emitter.next_id(edit self) -> Id {
 fn write(
   pieces: [read Piece],
   names: Map<Symbol, Text>,
+  sources: Map<Symbol, Source>,
   import_text: Str,
   language: Language,
 ) -> Text fails Problem {
-  claim fails == any piece in pieces { piece is :name(symbol) and not names.has(symbol) }
-  claim if succeeds and is_blank(language.indentation) {
-    unindented(result) == unindented(file_text(pieces, names, import_text))
+  claim fails == any piece in pieces {
+    (piece is :name(symbol) and not names.has(symbol))
+      or (piece is :member(field) and not names.has(field) and not sources.has(field))
   }
 
   claim if succeeds and is_blank(language.indentation) {
-    is_verbatim_kept(result, pieces, names, import_text)
+    unindented(result) == unindented(file_text(pieces, names, sources, import_text))
+  }
+
+  claim if succeeds and is_blank(language.indentation) {
+    is_verbatim_kept(result, pieces, names, sources, import_text)
   }
 
   var writer = Writer.new()
@@ -114,22 +126,24 @@ fn write(
   }
 
   for done, piece in pieces {
-    spec so_far = header(pieces, import_text) + body_text(pieces[..done], names, import_text)
+    spec so_far =
+      header(pieces, import_text) + body_text(pieces[..done], names, sources, import_text)
 
     invariant if is_blank(language.indentation) {
       writer.indents_with_blanks() and unindented(writer.output) == unindented(so_far)
     }
 
     invariant if is_blank(language.indentation) {
-      keeps_verbatim(writer, pieces, done, names, import_text)
+      keeps_verbatim(writer, pieces, done, names, sources, import_text)
     }
 
     spec before = writer
-    proof continues_in_parts([], so_far, piece_text(piece, names, import_text))
+    proof continues_in_parts([], so_far, piece_text(piece, names, sources, import_text))
     match piece {
       :text(content) => writer.write(content)
       :verbatim(content) => writer.write_verbatim(content)
-      :name(symbol) => {
+      :member(symbol) if sources.get(symbol) is some(source) => writer.write(source.name)
+      :name(symbol) | :member(symbol) => {
         // Only a `member` can get this far without having been declared.
         name = names.get(symbol) else fail :out_of_scope(symbol.identity.spelling)
         writer.write(name)
@@ -145,10 +159,13 @@ fn write(
     }
 
     proof if is_blank(language.indentation) {
-      verbatim_stays_kept(before, writer, pieces, done, names, import_text)
+      verbatim_stays_kept(before, writer, pieces, done, names, sources, import_text)
     }
   }
 
-  proof if is_blank(language.indentation) { verbatim_ends_kept(writer, pieces, names, import_text) }
+  proof if is_blank(language.indentation) {
+    verbatim_ends_kept(writer, pieces, names, sources, import_text)
+  }
+
   writer.finish()
 }

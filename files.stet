@@ -74,7 +74,7 @@ fn Draft.finish(
   self,
   pieces: [read Piece],
   take names: Map<Symbol, Text>,
-  sources: Map<Symbol, Source>,
+  take sources: Map<Symbol, Source>,
   module: Str,
   language: Language,
 ) -> Output fails Problem {
@@ -84,7 +84,7 @@ fn Draft.finish(
   })
 
   import_text = format_imports(listed, names, sources, module, language)
-  Output { text: write(pieces, names, import_text, language), names }
+  Output { text: write(pieces, names, sources, import_text, language), names, sources }
 }
 
 fn check_modules(files: [File]) fails FileProblem {

@@ -14,6 +14,7 @@ type Piece =
   | begin_margin(Margin)
   | end_margin
   | name(Symbol)
+  | member(Symbol)
   | begin_scope
   | end_scope
   | declaration(Symbol)

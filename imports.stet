@@ -59,7 +59,8 @@ fn gather_imports(pieces: [read Piece]) -> List<Symbol> fails Problem {
     }
 
     match piece {
-      :name(symbol) | :reference(symbol) if symbol.is_imported() => used.add(symbol)
+      :name(symbol) | :member(symbol) | :reference(symbol) if symbol.is_imported() =>
+        used.add(symbol)
       :declaration(symbol) | :outer_declaration(symbol) if symbol.is_imported() => {
         fail :declared_import(symbol.identity.spelling)
       }

@@ -103,7 +103,7 @@ fn Directory.sources_for(
 ) -> Map<Symbol, Source> {
   var sources = Map<Symbol, Source>()
   for piece in pieces {
-    if piece is :reference(symbol) and @home_outside(file, symbol) is some(home) {
+    if piece is :reference(symbol) | :member(symbol) and @home_outside(file, symbol) is some(home) {
       sources[symbol] = Source { module: files[home.file].module, name: names[home.file][symbol] }
     }
   }

@@ -73,8 +73,9 @@ spec fn declares(pieces: [Piece], at: Int, symbol: Symbol, scope: Int) -> Bool {
 }
 
 spec fn is_used_import(pieces: [Piece], symbol: Symbol) -> Bool {
-  symbol.identity.origin is :imported(_, _)
-    and any piece in pieces { piece is :name(used) | :reference(used) and used == symbol }
+  symbol.identity.origin is :imported(_, _) and any piece in pieces {
+    piece is :name(used) | :member(used) | :reference(used) and used == symbol
+  }
 }
 
 spec fn is_declared_in(pieces: [Piece], symbol: Symbol, scope: Int) -> Bool {

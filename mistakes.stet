@@ -10,7 +10,9 @@ spec fn has_mistake(pieces: [Piece], language: Language) -> Bool {
     or (any symbol: Symbol {
       is_declared(pieces, symbol) and has_bad_fixed_name(symbol, language)
     })
-    or any piece in pieces { piece is :name(symbol) and not is_declared(pieces, symbol) }
+    or any piece in pieces {
+      piece is :name(symbol) | :member(symbol) and not is_declared(pieces, symbol)
+    }
 }
 
 spec fn declares_an_import(pieces: [Piece]) -> Bool {

@@ -92,14 +92,15 @@ spec fn is_written_out(
   text: Str,
   pieces: [Piece],
   names: Map<Symbol, Text>,
+  sources: Map<Symbol, Source>,
   language: Language,
 ) -> Bool {
   any used: List<Symbol> {
     any import_text: Text {
       lists_imports(used, pieces)
         and is_import_text(import_text, used, names, language)
-        and unindented(text) == unindented(file_text(pieces, names, import_text))
-        and is_verbatim_kept(text, pieces, names, import_text)
+        and unindented(text) == unindented(file_text(pieces, names, sources, import_text))
+        and is_verbatim_kept(text, pieces, names, sources, import_text)
     }
   }
 }
@@ -110,6 +111,7 @@ spec fn is_verbatim_kept(
   text: [u8],
   pieces: [Piece],
   names: Map<Symbol, Text>,
+  sources: Map<Symbol, Source>,
   import_text: Str,
 ) -> Bool {
   opaque
@@ -119,8 +121,8 @@ spec fn is_verbatim_kept(
         is_written_at(
           text,
           at,
-          header(pieces, import_text) + body_text(pieces[..start], names, import_text),
-          up_to_plain_break(pieces[start..], names, import_text),
+          header(pieces, import_text) + body_text(pieces[..start], names, sources, import_text),
+          up_to_plain_break(pieces[start..], names, sources, import_text),
         )
       }
     }
@@ -138,17 +140,27 @@ spec fn is_written_at(text: [u8], at: Int, before: [u8], part: [u8]) -> Bool {
 }
 
 // The pieces' text, up to and including the first line break that's outside verbatim text.
-spec fn up_to_plain_break(pieces: [Piece], names: Map<Symbol, Text>, import_text: Str) -> [u8] {
+spec fn up_to_plain_break(
+  pieces: [Piece],
+  names: Map<Symbol, Text>,
+  sources: Map<Symbol, Source>,
+  import_text: Str,
+) -> [u8] {
   last = pieces.last() else return []
   earlier = pieces[..pieces.size - 1]
-  so_far = up_to_plain_break(earlier, names, import_text)
-  if any piece in earlier { has_plain_break(piece, names, import_text) } { return so_far }
-  more = piece_text(last, names, import_text)
+  so_far = up_to_plain_break(earlier, names, sources, import_text)
+  if any piece in earlier { has_plain_break(piece, names, sources, import_text) } { return so_far }
+  more = piece_text(last, names, sources, import_text)
   so_far + if last is :verbatim(_) { more } else { first_line(more) }
 }
 
-spec fn has_plain_break(piece: Piece, names: Map<Symbol, Text>, import_text: Str) -> Bool {
-  piece is not :verbatim(_) and piece_text(piece, names, import_text).has('\n')
+spec fn has_plain_break(
+  piece: Piece,
+  names: Map<Symbol, Text>,
+  sources: Map<Symbol, Source>,
+  import_text: Str,
+) -> Bool {
+  piece is not :verbatim(_) and piece_text(piece, names, sources, import_text).has('\n')
 }
 
 spec fn lists_imports(used: [Symbol], pieces: [Piece]) -> Bool {
@@ -185,8 +197,13 @@ spec fn are_imports_of(list: [Import], used: [Symbol], names: Map<Symbol, Text>)
   }
 }
 
-spec fn file_text(pieces: [Piece], names: Map<Symbol, Text>, import_text: Str) -> [u8] {
-  header(pieces, import_text) + body_text(pieces, names, import_text)
+spec fn file_text(
+  pieces: [Piece],
+  names: Map<Symbol, Text>,
+  sources: Map<Symbol, Source>,
+  import_text: Str,
+) -> [u8] {
+  header(pieces, import_text) + body_text(pieces, names, sources, import_text)
 }
 
 // Imports that have no place of their own come first, in whole lines.
@@ -195,15 +212,26 @@ spec fn header(pieces: [Piece], import_text: Str) -> [u8] {
   if starts_a_line(import_text) { import_text } else { import_text + "\n" }
 }
 
-spec fn body_text(pieces: [Piece], names: Map<Symbol, Text>, import_text: Str) -> [u8] {
-  pieces.flat_map(piece => piece_text(piece, names, import_text))
+spec fn body_text(
+  pieces: [Piece],
+  names: Map<Symbol, Text>,
+  sources: Map<Symbol, Source>,
+  import_text: Str,
+) -> [u8] {
+  pieces.flat_map(piece => piece_text(piece, names, sources, import_text))
 }
 
-spec fn piece_text(piece: Piece, names: Map<Symbol, Text>, import_text: Str) -> [u8] {
+spec fn piece_text(
+  piece: Piece,
+  names: Map<Symbol, Text>,
+  sources: Map<Symbol, Source>,
+  import_text: Str,
+) -> [u8] {
   match piece {
     :text(content) | :verbatim(content) => content
     :begin_margin(margin) => margin
-    :name(symbol) if names.get(symbol) is some(name) => name
+    :member(symbol) if sources.get(symbol) is some(source) => source.name
+    :name(symbol) | :member(symbol) if names.get(symbol) is some(name) => name
     :imports => import_text
     else => []
   }

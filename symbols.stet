@@ -53,5 +53,6 @@ pub fn declare_outside(symbol: Symbol) -> Fragment {
 }
 
 // Writes the name of a symbol that's declared in any scope, for a place where the language doesn't
-// look it up by scope, such as a field after a dot or the label of an argument.
-pub fn member(symbol: Symbol) -> Fragment { Fragment.of([:name(symbol)]) }
+// look it up by scope, such as a field after a dot or the label of an argument. Another file's
+// symbol is written with the name that it has there, and isn't imported.
+pub fn member(symbol: Symbol) -> Fragment { Fragment.of([:member(symbol)]) }

@@ -11,14 +11,15 @@ spec fn keeps_at(
   start: Int,
   done: Int,
   names: Map<Symbol, Text>,
+  sources: Map<Symbol, Source>,
   import_text: Str,
 ) -> Bool {
   opaque
   if not 0 <= start < done <= pieces.size { return false }
-  before = header(pieces, import_text) + body_text(pieces[..start], names, import_text)
-  part = up_to_plain_break(pieces[start..done], names, import_text)
+  before = header(pieces, import_text) + body_text(pieces[..start], names, sources, import_text)
+  part = up_to_plain_break(pieces[start..done], names, sources, import_text)
   is_written_at(writer.output, at, before, part)
-    and ((any piece in pieces[start..done] { has_plain_break(piece, names, import_text) })
+    and ((any piece in pieces[start..done] { has_plain_break(piece, names, sources, import_text) })
       or (at + part.size == writer.output.size and writer.is_past_indentation()))
 }
 
@@ -27,13 +28,14 @@ spec fn keeps_verbatim(
   pieces: [Piece],
   done: Int,
   names: Map<Symbol, Text>,
+  sources: Map<Symbol, Source>,
   import_text: Str,
 ) -> Bool {
   opaque
   every start in 0..min(done, pieces.size) {
     if writes_verbatim(pieces[start]) {
       any at in 0..=writer.output.size {
-        keeps_at(writer, at, pieces, start, done, names, import_text)
+        keeps_at(writer, at, pieces, start, done, names, sources, import_text)
       }
     }
   }
@@ -44,9 +46,10 @@ spec fn has_written(
   after: Writer,
   piece: Piece,
   names: Map<Symbol, Text>,
+  sources: Map<Symbol, Source>,
   import_text: Str,
 ) -> Bool {
-  text = piece_text(piece, names, import_text)
+  text = piece_text(piece, names, sources, import_text)
   if piece is :verbatim(_) {
     after.has_gone_on(before, text, false)
       and after.has_ended_with(before, text)
@@ -62,28 +65,39 @@ proof fn verbatim_stays_kept(
   pieces: [Piece],
   done: Int,
   names: Map<Symbol, Text>,
+  sources: Map<Symbol, Source>,
   import_text: Str,
 ) {
   require 0 <= done < pieces.size, before.indents_with_blanks()
-  require unindented(before.output)
-    == unindented(header(pieces, import_text) + body_text(pieces[..done], names, import_text))
-  require keeps_verbatim(before, pieces, done, names, import_text)
-  require has_written(before, after, pieces[done], names, import_text)
-  claim keeps_verbatim(after, pieces, done + 1, names, import_text)
+  require unindented(before.output) == unindented(
+    header(pieces, import_text) + body_text(pieces[..done], names, sources, import_text)
+  )
+  require keeps_verbatim(before, pieces, done, names, sources, import_text)
+  require has_written(before, after, pieces[done], names, sources, import_text)
+  claim keeps_verbatim(after, pieces, done + 1, names, sources, import_text)
 
   prove every start in 0..done {
     every at in 0..=before.output.size {
-      if keeps_at(before, at, pieces, start, done, names, import_text) {
-        keeps_at(after, at, pieces, start, done + 1, names, import_text)
+      if keeps_at(before, at, pieces, start, done, names, sources, import_text) {
+        keeps_at(after, at, pieces, start, done + 1, names, sources, import_text)
       }
     }
   } by {
-    one_stays_kept(before, after, at, pieces, start, done, names, import_text)
+    one_stays_kept(before, after, at, pieces, start, done, names, sources, import_text)
   }
 
   if writes_verbatim(pieces[done]) {
-    text = piece_text(pieces[done], names, import_text)
-    prove keeps_at(after, after.output.size - text.size, pieces, done, done + 1, names, import_text)
+    text = piece_text(pieces[done], names, sources, import_text)
+    prove keeps_at(
+      after,
+      after.output.size - text.size,
+      pieces,
+      done,
+      done + 1,
+      names,
+      sources,
+      import_text,
+    )
   }
 }
 
@@ -95,20 +109,22 @@ proof fn one_stays_kept(
   start: Int,
   done: Int,
   names: Map<Symbol, Text>,
+  sources: Map<Symbol, Source>,
   import_text: Str,
 ) {
   require 0 <= start < done < pieces.size
-  require keeps_at(before, at, pieces, start, done, names, import_text)
-  require has_written(before, after, pieces[done], names, import_text)
-  claim keeps_at(after, at, pieces, start, done + 1, names, import_text)
+  require keeps_at(before, at, pieces, start, done, names, sources, import_text)
+  require has_written(before, after, pieces[done], names, sources, import_text)
+  claim keeps_at(after, at, pieces, start, done + 1, names, sources, import_text)
 }
 
 proof fn verbatim_ends_kept(
   writer: Writer,
   pieces: [Piece],
   names: Map<Symbol, Text>,
+  sources: Map<Symbol, Source>,
   import_text: Str,
 ) {
-  require keeps_verbatim(writer, pieces, pieces.size, names, import_text)
-  claim is_verbatim_kept(writer.output, pieces, names, import_text)
+  require keeps_verbatim(writer, pieces, pieces.size, names, sources, import_text)
+  claim is_verbatim_kept(writer.output, pieces, names, sources, import_text)
 }
