@@ -10,7 +10,7 @@ import random
 pub data Thing { symbol: Symbol, spelling: Text, is_fixed: Bool, source: Source? = none }
 
 // Where an import comes from. It has no name if it's the whole module.
-pub data Source { module: Text, name: Text? }
+pub data Source { module: Text, name: Text?, is_between_files: Bool = false }
 
 // The numbers are positions in `Program.things`.
 pub type Action =
@@ -22,6 +22,7 @@ pub type Action =
   | raw_text(declares: List<Text>, uses: List<Text>)
   | uses_global(Text)
   | places_imports
+  | writes(Text)
 
 // Each event writes one line. Its path lists the scopes that it's in, outermost first.
 pub data Event { action: Action, path: List<Int> }
@@ -58,6 +59,52 @@ pub fn random_program(seed: u64) -> Program {
   (in_place, deferred) = builder.sequence(parts)
   builder.fill_sections()
   Program { ..builder.program, in_place, deferred }
+}
+
+// Returns a few files that use each other's symbols, and declare some of the same ones. They all
+// have the same emitter and the same list of things.
+pub fn random_files(seed: u64) -> List<Program> {
+  var rng = random.new(seed)
+  (is_careless, count) = (rng.below(5) == 0, 2 + rng.below(3))
+  var builder = Builder { rng, is_careless }
+  exports = List.filled_by(count, _ => builder.new_things())
+  common = builder.new_things() + builder.new_things()
+  files = exports.map(own => builder.file(own, exports.flat_map(each => each), common))
+  builder.fill_sections()
+  files.map(each => Program { ..each, out: builder.program.out, things: builder.program.things })
+}
+
+fn Builder.new_things(edit self) -> List<Int> {
+  count = @rng.below(3)
+  List.filled_by(count, _ => @new_thing(is_fixed: @rng.below(10) == 0))
+}
+
+// The file exports `own`, and may use any of `exports` and declare any of `common`.
+fn Builder.file(edit self, own: [Int], exports: [Int], common: [Int]) -> Program {
+  var parts = @parts(2, exports) + own.map(thing => Part.line(:declares(thing)))
+  for thing in common {
+    match @rng.below(12) {
+      0..=3 => parts.push(:line(:declares(thing)))
+      4..=7 => parts.push(:block(@parts(3, [thing]) + [Part.line(:declares(thing))]))
+      8 => parts.push(:line(:names_member(thing)))
+      9 if @rng.below(4) == 0 => parts.push(:line(:refers(thing)))
+      else => {}
+    }
+  }
+
+  for thing in exports {
+    match @rng.below(12) {
+      0..=2 => parts.push(:line(:refers(thing)))
+      3..=4 => parts.push(:line(:names_member(thing)))
+      5 if @rng.below(4) == 0 => parts.push(:block([:line(:declares(thing))]))
+      else => {}
+    }
+  }
+
+  @rng.shuffle(edit parts)
+  for part in parts { @record(part, []) }
+  (in_place, deferred) = @sequence(parts)
+  Program { events: replace(edit @program.events, []), in_place, deferred }
 }
 
 // `known` is the things that the blocks around these parts declare.
@@ -204,6 +251,7 @@ fn Builder.word(self, action: Action) -> Fragment {
     :raw_text(declares, uses) => raw("raw", declares, uses)
     :uses_global(name) => global(name)
     :places_imports => imports()
+    :writes(content) => "{content}"
   }
 }
 

@@ -6,9 +6,9 @@ import ./dialects { Dialect }
 import ./programs { Event, Program, Thing, random_program }
 
 // A name in a scope. It has no `thing` if raw text declares it.
-data Binding { thing: Int?, name: Text, path: List<Int>, is_fixed: Bool }
+pub data Binding { thing: Int?, name: Text, path: List<Int>, is_fixed: Bool }
 
-data Model { program: Program, dialect: Dialect }
+pub data Model { program: Program, dialect: Dialect }
 
 fn encloses(outer: [Int], inner: [Int]) -> Bool { inner.first_items(outer.size) == outer }
 
@@ -30,7 +30,7 @@ fn Model.used_imports(self) -> List<Int> {
     thing = @program.things[index]
     source = thing.source else panic("it's an import")
     name: List<Text> = if source.name is some(exported) { [exported] } else { [] }
-    (source.module, name, thing.spelling, thing.is_fixed)
+    (source.module, name, source.is_between_files, thing.spelling, thing.is_fixed)
   })
 }
 
@@ -42,7 +42,7 @@ fn Model.binding(self, thing: Int, names: [Text], path: [Int]) -> Binding {
   Binding { thing, name: names[thing], path, is_fixed: @program.things[thing].is_fixed }
 }
 
-fn Model.bindings(self, names: [Text]) -> List<Binding> {
+pub fn Model.bindings(self, names: [Text]) -> List<Binding> {
   var found = List<Binding>()
   for Event { action, path } in @program.events {
     match action {
@@ -74,7 +74,7 @@ fn Model.is_generated(self, bindings: [Binding], name: Str) -> Bool {
 }
 
 // Everything that's wrong with the program, when each thing has the name that's given.
-fn Model.problems(self, names: [Text]) -> List<Problem> {
+pub fn Model.problems(self, names: [Text]) -> List<Problem> {
   bindings = @bindings(names)
   var found = @binding_problems(bindings)
   if @import_places().size > 1 { found.push(:imports_placed_twice) }
@@ -82,7 +82,7 @@ fn Model.problems(self, names: [Text]) -> List<Problem> {
   found
 }
 
-fn Model.is_sound(self, names: [Text]) -> Bool { @problems(names).is_empty() }
+pub fn Model.is_sound(self, names: [Text]) -> Bool { @problems(names).is_empty() }
 
 fn Model.spelling(self, binding: Binding) -> Text {
   if binding.thing is some(thing) { @program.things[thing].spelling } else { binding.name }
@@ -136,14 +136,14 @@ fn Model.event_problems(self, event: Event, bindings: [Binding], names: [Text]) 
         found.push(:captured(name))
       }
     }
-    :places_imports => {}
+    :places_imports | :writes(_) => {}
   }
 
   found
 }
 
 // No choice of names could do better than this one, where every generated name is unique.
-fn Model.unique_names(self) -> List<Text> {
+pub fn Model.unique_names(self) -> List<Text> {
   things = @program.things
   List.filled_by(things.size, at => {
     if things[at].is_fixed { things[at].spelling } else { "v{at.to_radix(36)}" }
@@ -151,7 +151,7 @@ fn Model.unique_names(self) -> List<Text> {
 }
 
 // The whole file, with each thing's name wherever that thing appears.
-fn Model.text(self, names: [Text]) -> Text {
+pub fn Model.text(self, names: [Text]) -> Text {
   import_text = @used_imports()
     .map(thing => {
       source = @program.things[thing].source else panic("it's an import")
@@ -167,7 +167,7 @@ fn Model.text(self, names: [Text]) -> Text {
       :refers(thing) | :names_member(thing) => names[thing]
       :mentions(_) => ""
       :raw_text(_, _) => "raw"
-      :uses_global(name) => name
+      :uses_global(name) | :writes(name) => name
       :places_imports => import_text
     }
 
@@ -178,7 +178,7 @@ fn Model.text(self, names: [Text]) -> Text {
 }
 
 // The spellings that the file's symbols and raw declarations ask for, in their legal forms.
-fn Model.requested_names(self) -> List<Text> {
+pub fn Model.requested_names(self) -> List<Text> {
   @bindings(@unique_names()).map(each => {
     if each.is_fixed { each.name } else { @dialect.legal_form(@spelling(each)) }
   })
