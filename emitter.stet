@@ -29,6 +29,7 @@ part proofs/naming
 part proofs/rules
 part proofs/mistakes
 part proofs/verbatim
+part proofs/linking
 
 import type_parts { Nothing }
 import ./register { Holder, Name, Register, covers }
@@ -61,29 +62,29 @@ pub fn Emitter.render(self, file: Fragment, language: Language) -> Output fails 
   spec whole = expanded(file.pieces.value, SpecMap.of(@contents))
 
   // It fails if the fragment has a mistake, and otherwise only if the language falls short.
-  claim if has_mistake(whole, language) { fails }
+  claim if has_mistake(whole, [], language) { fails }
   claim if fails problem {
-    has_mistake(whole, language)
+    has_mistake(whole, [], language)
       or problem is :no_legal_name(_)
-      or (problem is :no_import_format(_) and language.format_imports is none)
+      or (problem is :no_import_format(_) and has_no_format(language))
   }
 
-  claim if succeeds { are_names_legal(whole, result.names, language) }
-  claim if succeeds { is_nothing_shadowed(whole, result.names, language) }
-  claim if succeeds { is_nothing_captured(whole, result.names, language) }
-  claim if succeeds { are_spellings_kept(whole, result.names, language) }
+  claim if succeeds { are_names_legal(whole, [], result.names, language) }
+  claim if succeeds { is_nothing_shadowed(whole, [], result.names, language) }
+  claim if succeeds { is_nothing_captured(whole, [], result.names, language) }
+  claim if succeeds { are_spellings_kept(whole, [], result.names, language) }
   claim if succeeds and is_blank(language.indentation) {
-    is_written_out(result.text, whole, result.names, Map(), language)
+    is_written_out(result.text, whole, [], result.names, Map(), "", language)
   }
 
   pieces = flatten(file, @contents)
   used_imports = gather_imports(pieces)
-  scopes = find_scopes(pieces, used_imports)
-  proof mistakes_alike(scopes, pieces, language)
-  proof declared_is_listed(scopes, pieces)
+  scopes = find_scopes(pieces, proof_only([]), used_imports)
+  proof mistakes_alike(scopes, pieces, [], language)
+  proof declared_is_listed(scopes, pieces, [])
   globals = check_scopes(scopes, language)
   names = choose_names(scopes, globals, language) catch unnamed { fail unnamed.problem }
-  proof rules_are_kept(pieces, scopes, globals, names, language)
+  proof rules_are_kept(pieces, [], scopes, globals, names, language)
   import_text = format_imports(used_imports, names, Map(), "", language)
   Output { text: write(pieces, names, Map(), import_text, language), names }
 }

@@ -25,7 +25,7 @@ pub fn Emitter.render_all(self, files: [File], language: Language) -> List<Outpu
   directory = Directory(flat)
   var drafts = List<Draft>()
   for number, file in files {
-    draft = Draft(number, flat[number], files, directory, language) catch problem {
+    draft = Draft(number, flat, files, directory, language) catch problem {
       fail file.blame(problem)
     }
 
@@ -57,15 +57,18 @@ pub fn Emitter.render_all(self, files: [File], language: Language) -> List<Outpu
 
 fn Draft.new(
   file: Int,
-  pieces: [read Piece],
+  flat: [List<read Piece>],
   files: [File],
   directory: Directory,
   language: Language,
 ) -> Draft fails Problem {
+  proved require directory.is_of(flat) and 0 <= file < flat.size
+
+  pieces = flat[file]
   spelled_out = gather_imports(pieces)
-  borrowed = directory.borrowed_by(file, pieces)
+  borrowed = directory.borrowed_by(file, flat)
   used_imports = directory.in_turn(spelled_out, borrowed, files)
-  scopes = find_scopes(pieces, used_imports)
+  scopes = find_scopes(pieces, proof_only(flat), used_imports)
   globals = check_scopes(scopes, language)
   Draft { borrowed, used_imports, scopes, globals }
 }

@@ -49,7 +49,7 @@ pub fn mention(symbol: Symbol) -> Fragment { Fragment.of([:reference(symbol)]) }
 // Returns the imported symbols that are used. They're sorted, so that moving a use of one doesn't
 // change which gets an alias.
 fn gather_imports(pieces: [read Piece]) -> List<Symbol> fails Problem {
-  claim if succeeds { lists_imports(result, pieces) }
+  claim if succeeds { lists_imports(result, pieces, []) }
   claim fails == declares_an_import(pieces)
 
   var used = Set<Symbol>()
@@ -81,10 +81,11 @@ fn format_imports(
   importer: Str,
   language: Language,
 ) -> Text fails Problem {
-  claim if succeeds { is_import_text(result, used, names, language) }
-  claim if fails problem {
-    problem is :no_import_format(_) and language.format_imports is none
+  claim if succeeds {
+    is_import_text(result, used, names, sources, importer, language)
   }
+
+  claim if fails problem { problem is :no_import_format(_) and has_no_format(language) }
 
   list = used.map(symbol => symbol.to_import(names[symbol], sources))
   first = list.first() else return ""

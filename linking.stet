@@ -7,6 +7,7 @@ type Directory {
   declarations: List<Map<Symbol, Declaration>> = [],  // By file.
   homes: Map<Symbol, Home> = Map(),
 }
+  claim every symbol: Symbol { is_true_home(@homes.get(symbol), @declarations, symbol) }
 
 data Declaration { position: Int, is_exported: Bool }
 
@@ -17,14 +18,32 @@ data Home { file: Int, declaration: Declaration, is_ambiguous: Bool = false }
 data Source { module: Text, name: Text }
 
 fn Directory.new(flat: [List<read Piece>]) -> Directory {
+  claim result.is_of(flat)
+
   var directory = Directory {}
-  for pieces in flat { directory.add(find_declarations(pieces)) }
+  for done, pieces in flat {
+    invariant directory.declarations.size == done
+    invariant every file in 0..done { lists_declarations(directory.declarations[file], flat[file]) }
+
+    directory.add(find_declarations(pieces))
+  }
+
   directory
 }
 
 fn Directory.add(edit self, take declared: Map<Symbol, Declaration>) {
+  claim identical(@declarations, old @declarations + [old declared])
+
   file = @declarations.size
   for symbol, declaration in declared {
+    invariant every each: Symbol {
+      is_true_home(
+        @homes.get(each),
+        if _rest.has(each) { @declarations } else { @declarations + [declared] },
+        each,
+      )
+    }
+
     home = Home { file, declaration }
     @homes[symbol] = match @homes.get(symbol) {
       none => home
@@ -39,8 +58,14 @@ fn Directory.add(edit self, take declared: Map<Symbol, Declaration>) {
 
 // Leaves out imports and the names in raw text, which no other file can use.
 fn find_declarations(pieces: [read Piece]) -> Map<Symbol, Declaration> {
-  var declared = Map<Symbol, Declaration>(), depth = 0
+  claim lists_declarations(result, pieces)
+
+  var declared = Map<Symbol, Declaration>(), depth: Size = 0
   for position, piece in pieces {
+    invariant depth == scopes_around(pieces, position).size - 1
+    invariant lists_declarations_so_far(declared, pieces, position)
+
+    proof only_the_file_is_zero(pieces, position)
     match piece {
       :begin_scope => depth += 1
       :end_scope => depth -= 1
@@ -64,9 +89,27 @@ fn Directory.home_outside(self, file: Int, symbol: Symbol) -> Home? {
 
 // Returns the symbols that a file imports from the others. One that no file exports is left out,
 // so it's found to be out of scope like any other.
-fn Directory.borrowed_by(self, file: Int, pieces: [read Piece]) -> Set<Symbol> fails Problem {
+fn Directory.borrowed_by(self, file: Int, flat: [List<read Piece>]) -> Set<Symbol> fails Problem {
+  proved require @is_of(flat) and 0 <= file < flat.size
+  claim fails == has_ambiguous_import(flat[file], flat)
+  claim if succeeds {
+    every symbol: Symbol { result.has(symbol) == is_borrowed(flat[file], flat, symbol) }
+  }
+
+  prove every symbol: Symbol { knows_home(self, flat, file, symbol) } by {
+    home_is_known(self, flat, file, symbol)
+  }
+
   var borrowed = Set<Symbol>()
-  for piece in pieces {
+  for done, piece in flat[file] {
+    invariant every symbol: Symbol {
+      borrowed.has(symbol)
+        == (is_borrowed(flat[file], flat, symbol)
+          and any earlier in flat[file][..done] { earlier is :reference(used) and used == symbol })
+    }
+
+    invariant every symbol in borrowed { not is_exported_twice(flat, symbol) }
+
     if piece is :reference(symbol)
         and @home_outside(file, symbol) is some(home)
         and home.declaration.is_exported {
@@ -86,6 +129,16 @@ fn Directory.in_turn(
   borrowed: Set<Symbol>,
   files: [File],
 ) -> List<Symbol> {
+  claim every symbol: Symbol {
+    result.has(symbol) == (spelled_out.has(symbol) or borrowed.has(symbol))
+  }
+
+  claim if not has_duplicate(spelled_out)
+      and every symbol in spelled_out { not borrowed.has(symbol) } {
+    not has_duplicate(result)
+  }
+
+  proof duplicates_of_joined(spelled_out, borrowed.keys())
   (copy spelled_out + borrowed.keys()).sorted_by(symbol => {
     if symbol.identity.origin is :imported(module, _) { return (module, -1) }
     home = @homes[symbol]

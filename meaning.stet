@@ -31,7 +31,8 @@ spec fn has_section(pieces: [Piece]) -> Bool {
   any piece in pieces { piece is :section(_) }
 }
 
-// The rest is about expanded pieces, and `at` is the position of one.
+// The rest is about expanded pieces, and `at` is the position of one. `files` has the pieces of all
+// the files that are rendered together, and is empty for a file that's rendered by itself.
 
 // The scopes around a position, outermost first. The file is scope 0, and the others are numbered
 // in the order that they begin.
@@ -78,9 +79,32 @@ spec fn is_used_import(pieces: [Piece], symbol: Symbol) -> Bool {
   }
 }
 
-spec fn is_declared_in(pieces: [Piece], symbol: Symbol, scope: Int) -> Bool {
+// Whether the file declares a symbol that an emitter made, in any scope.
+spec fn is_own(pieces: [Piece], symbol: Symbol) -> Bool {
+  symbol.identity.origin is :made(_) and any piece in pieces {
+    piece is :declaration(declared) | :outer_declaration(declared) and declared == symbol
+  }
+}
+
+spec fn is_exported(pieces: [Piece], symbol: Symbol) -> Bool {
+  symbol.identity.origin is :made(_)
+    and any at in 0..pieces.size { declares(pieces, at, symbol, 0) }
+}
+
+// Whether the file imports the symbol from one of the others.
+spec fn is_borrowed(pieces: [Piece], files: [List<Piece>], symbol: Symbol) -> Bool {
+  (any piece in pieces { piece is :reference(used) and used == symbol })
+    and not is_own(pieces, symbol)
+    and any file in files { is_exported(file, symbol) }
+}
+
+spec fn is_import(pieces: [Piece], files: [List<Piece>], symbol: Symbol) -> Bool {
+  is_used_import(pieces, symbol) or is_borrowed(pieces, files, symbol)
+}
+
+spec fn is_declared_in(pieces: [Piece], files: [List<Piece>], symbol: Symbol, scope: Int) -> Bool {
   (any at in 0..pieces.size { declares(pieces, at, symbol, scope) })
-    or (is_used_import(pieces, symbol) and scope == import_scope_of(pieces))
+    or (is_import(pieces, files, symbol) and scope == import_scope_of(pieces))
 }
 
 spec fn is_fixed_as(symbol: Symbol, key: Str, language: Language) -> Bool {
@@ -105,6 +129,10 @@ spec fn legalizes_to(spelling: Str, name: Str, language: Language) -> Bool {
   language.legalize(spelling) == name
 }
 
+spec fn has_no_format(language: Language) -> Bool {
+  language.format_imports is none and language.format_imports_for is none
+}
+
 spec fn is_reserved(name: Str, language: Language) -> Bool {
   has_key(language.reserved, language.name_key(name), language)
 }
@@ -126,35 +154,43 @@ spec fn has_bad_fixed_name(symbol: Symbol, language: Language) -> Bool {
 }
 
 // Whether the symbol is declared in `home`, and that's one of the scopes around this position.
-spec fn is_seen(pieces: [Piece], at: Int, symbol: Symbol, home: Int) -> Bool {
+spec fn is_seen(pieces: [Piece], files: [List<Piece>], at: Int, symbol: Symbol, home: Int) -> Bool {
   0 <= at <= pieces.size
     and scopes_around(pieces, at).has(home)
-    and is_declared_in(pieces, symbol, home)
+    and is_declared_in(pieces, files, symbol, home)
 }
 
-spec fn is_in_scope(pieces: [Piece], at: Int, symbol: Symbol) -> Bool {
-  any home: Int { is_seen(pieces, at, symbol, home) }
+spec fn is_in_scope(pieces: [Piece], files: [List<Piece>], at: Int, symbol: Symbol) -> Bool {
+  any home: Int { is_seen(pieces, files, at, symbol, home) }
 }
 
-spec fn is_declared(pieces: [Piece], symbol: Symbol) -> Bool {
-  any home: Int { is_declared_in(pieces, symbol, home) }
+spec fn is_declared(pieces: [Piece], files: [List<Piece>], symbol: Symbol) -> Bool {
+  any home: Int { is_declared_in(pieces, files, symbol, home) }
 }
 
-spec fn are_in_scope_together(pieces: [Piece], a: Symbol, b: Symbol) -> Bool {
-  any at: Int { is_in_scope(pieces, at, a) and is_in_scope(pieces, at, b) }
+spec fn are_in_scope_together(pieces: [Piece], files: [List<Piece>], a: Symbol, b: Symbol) -> Bool {
+  any at: Int {
+    is_in_scope(pieces, files, at, a) and is_in_scope(pieces, files, at, b)
+  }
 }
 
-spec fn has_fixed_in_scope(pieces: [Piece], at: Int, key: Str, language: Language) -> Bool {
+spec fn has_fixed_in_scope(
+  pieces: [Piece],
+  files: [List<Piece>],
+  at: Int,
+  key: Str,
+  language: Language,
+) -> Bool {
   any symbol: Symbol {
-    is_in_scope(pieces, at, symbol) and is_fixed_as(symbol, key, language)
+    is_in_scope(pieces, files, at, symbol) and is_fixed_as(symbol, key, language)
   }
 }
 
 // Whether some text uses a name with this key to mean something outside the file.
-spec fn is_global(pieces: [Piece], key: Str, language: Language) -> Bool {
+spec fn is_global(pieces: [Piece], files: [List<Piece>], key: Str, language: Language) -> Bool {
   any at, piece in pieces {
     piece is :raw_reference(name) | :global_reference(name)
       and language.name_key(name) == key
-      and not has_fixed_in_scope(pieces, at, key, language)
+      and not has_fixed_in_scope(pieces, files, at, key, language)
   }
 }

@@ -7,8 +7,13 @@ spec fn is_same_name(a: Str, b: Str, language: Language) -> Bool {
 }
 
 // Each declared symbol has a name, which is legal and not reserved unless raw text spelled it.
-spec fn are_names_legal(pieces: [Piece], names: Map<Symbol, Text>, language: Language) -> Bool {
-  (every symbol: Symbol { names.has(symbol) == is_declared(pieces, symbol) })
+spec fn are_names_legal(
+  pieces: [Piece],
+  files: [List<Piece>],
+  names: Map<Symbol, Text>,
+  language: Language,
+) -> Bool {
+  (every symbol: Symbol { names.has(symbol) == is_declared(pieces, files, symbol) })
     and every symbol, name in names {
       (not symbol.identity.is_fixed or name == symbol.identity.spelling)
         and (is_raw(symbol) or (is_legal(name, language) and not is_reserved(name, language)))
@@ -16,10 +21,17 @@ spec fn are_names_legal(pieces: [Piece], names: Map<Symbol, Text>, language: Lan
 }
 
 // Nowhere are two symbols with one name both in scope, unless both names are fixed.
-spec fn is_nothing_shadowed(pieces: [Piece], names: Map<Symbol, Text>, language: Language) -> Bool {
+spec fn is_nothing_shadowed(
+  pieces: [Piece],
+  files: [List<Piece>],
+  names: Map<Symbol, Text>,
+  language: Language,
+) -> Bool {
   every a, first in names {
     every b, second in names {
-      if a != b and is_same_name(first, second, language) and are_in_scope_together(pieces, a, b) {
+      if a != b
+          and is_same_name(first, second, language)
+          and are_in_scope_together(pieces, files, a, b) {
         a.identity.is_fixed and b.identity.is_fixed
       }
     }
@@ -27,19 +39,24 @@ spec fn is_nothing_shadowed(pieces: [Piece], names: Map<Symbol, Text>, language:
 }
 
 // Reading the output as its compiler would, each name that's used means what its author meant.
-spec fn is_nothing_captured(pieces: [Piece], names: Map<Symbol, Text>, language: Language) -> Bool {
+spec fn is_nothing_captured(
+  pieces: [Piece],
+  files: [List<Piece>],
+  names: Map<Symbol, Text>,
+  language: Language,
+) -> Bool {
   every at, piece in pieces {
     match piece {
       :reference(symbol) => any home: Int {
-        is_found_first(pieces, at, symbol, home, names, language)
+        is_found_first(pieces, files, at, symbol, home, names, language)
       }
       :raw_reference(used) => every symbol, name in names {
-        if is_in_scope(pieces, at, symbol) and is_same_name(name, used, language) {
+        if is_in_scope(pieces, files, at, symbol) and is_same_name(name, used, language) {
           symbol.identity.is_fixed
         }
       }
       :global_reference(used) => every symbol, name in names {
-        not (is_in_scope(pieces, at, symbol) and is_same_name(name, used, language))
+        not (is_in_scope(pieces, files, at, symbol) and is_same_name(name, used, language))
       }
       else => true
     }
@@ -49,6 +66,7 @@ spec fn is_nothing_captured(pieces: [Piece], names: Map<Symbol, Text>, language:
 // Anything else with the symbol's name is declared further out than its `home`.
 spec fn is_found_first(
   pieces: [Piece],
+  files: [List<Piece>],
   at: Int,
   symbol: Symbol,
   home: Int,
@@ -56,13 +74,13 @@ spec fn is_found_first(
   language: Language,
 ) -> Bool {
   opaque
-  is_seen(pieces, at, symbol, home)
+  is_seen(pieces, files, at, symbol, home)
     and names.get(symbol) is some(own)
     and every other, name in names {
       every scope: Int {
         if other != symbol
             and is_same_name(name, own, language)
-            and is_seen(pieces, at, other, scope) {
+            and is_seen(pieces, files, at, other, scope) {
           scope < home
         }
       }
@@ -70,17 +88,22 @@ spec fn is_found_first(
 }
 
 // A symbol is renamed only if its spelling is illegal, reserved, global or the name of a rival.
-spec fn are_spellings_kept(pieces: [Piece], names: Map<Symbol, Text>, language: Language) -> Bool {
+spec fn are_spellings_kept(
+  pieces: [Piece],
+  files: [List<Piece>],
+  names: Map<Symbol, Text>,
+  language: Language,
+) -> Bool {
   every symbol, name in names {
     spelling = symbol.identity.spelling
     name == spelling
       or not is_spelled_legally(symbol, language)
       or is_reserved(spelling, language)
-      or is_global(pieces, language.name_key(spelling), language)
+      or is_global(pieces, files, language.name_key(spelling), language)
       or any other, taken in names {
         other != symbol
           and is_same_name(taken, spelling, language)
-          and are_in_scope_together(pieces, symbol, other)
+          and are_in_scope_together(pieces, files, symbol, other)
       }
   }
 }
@@ -91,14 +114,16 @@ spec fn are_spellings_kept(pieces: [Piece], names: Map<Symbol, Text>, language: 
 spec fn is_written_out(
   text: Str,
   pieces: [Piece],
+  files: [List<Piece>],
   names: Map<Symbol, Text>,
   sources: Map<Symbol, Source>,
+  importer: Str,
   language: Language,
 ) -> Bool {
   any used: List<Symbol> {
     any import_text: Text {
-      lists_imports(used, pieces)
-        and is_import_text(import_text, used, names, language)
+      lists_imports(used, pieces, files)
+        and is_import_text(import_text, used, names, sources, importer, language)
         and unindented(text) == unindented(file_text(pieces, names, sources, import_text))
         and is_verbatim_kept(text, pieces, names, sources, import_text)
     }
@@ -163,10 +188,10 @@ spec fn has_plain_break(
   piece is not :verbatim(_) and piece_text(piece, names, sources, import_text).has('\n')
 }
 
-spec fn lists_imports(used: [Symbol], pieces: [Piece]) -> Bool {
+spec fn lists_imports(used: [Symbol], pieces: [Piece], files: [List<Piece>]) -> Bool {
   opaque
   not has_duplicate(used)
-    and every symbol: Symbol { used.has(symbol) == is_used_import(pieces, symbol) }
+    and every symbol: Symbol { used.has(symbol) == is_import(pieces, files, symbol) }
 }
 
 spec fn has_duplicate(symbols: [Symbol]) -> Bool {
@@ -180,20 +205,37 @@ spec fn is_import_text(
   text: Str,
   used: [Symbol],
   names: Map<Symbol, Text>,
+  sources: Map<Symbol, Source>,
+  importer: Str,
   language: Language,
 ) -> Bool {
   opaque
   if used.is_empty() { return text.is_empty() }
-  language.format_imports is some(format)
-    and any list: List<Import> { are_imports_of(list, used, names) and text == format(list) }
+  any list: List<Import> {
+    are_imports_of(list, used, names, sources)
+      and if language.format_imports_for is some(format_for) {
+        text == format_for(importer, list)
+      } else {
+        language.format_imports is some(format) and text == format(list)
+      }
+  }
 }
 
-spec fn are_imports_of(list: [Import], used: [Symbol], names: Map<Symbol, Text>) -> Bool {
+spec fn are_imports_of(
+  list: [Import],
+  used: [Symbol],
+  names: Map<Symbol, Text>,
+  sources: Map<Symbol, Source>,
+) -> Bool {
   list.size == used.size and every at, each in list {
-    used[at].identity.origin is :imported(module, name)
-      and each.module == module
-      and each.name == name
-      and names.get(used[at]) == each.alias
+    names.get(used[at]) == each.alias
+      and if used[at].identity.origin is :imported(module, name) {
+        each.module == module and each.name == name
+      } else {
+        sources.get(used[at]) is some(source)
+          and each.module == source.module
+          and each.name == source.name
+      }
   }
 }
 

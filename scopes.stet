@@ -14,10 +14,14 @@ type Scope {
 // The scopes that have begun so far, and the numbers of those that haven't ended.
 type Outline { scopes: List<Scope>, open: List<Int> }
 
-fn find_scopes(pieces: [read Piece], used_imports: [Symbol]) -> List<Scope> fails Problem {
-  proved require lists_imports(used_imports, pieces) and not declares_an_import(pieces)
+fn find_scopes(
+  pieces: [read Piece],
+  files: ProofOnly<List<List<Piece>>>,
+  used_imports: [Symbol],
+) -> List<Scope> fails Problem {
+  proved require lists_imports(used_imports, pieces, files) and not declares_an_import(pieces)
   claim fails == has_misplaced_piece(pieces)
-  claim if succeeds { describes(result, pieces) }
+  claim if succeeds { describes(result, pieces, files) }
   claim if succeeds {
     lists_a_symbol_twice(result) == repeats_a_declaration(pieces, pieces.size)
   }
@@ -47,7 +51,7 @@ fn find_scopes(pieces: [read Piece], used_imports: [Symbol]) -> List<Scope> fail
 
   // Imports come last, so they get the aliases, and the file's own declarations keep their names.
   scopes[import_scope else 0].declared.extend(used_imports)
-  proof outline_ends(unfinished, scopes, pieces, used_imports)
+  proof outline_ends(unfinished, scopes, pieces, files, used_imports)
   scopes
 }
 

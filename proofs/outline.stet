@@ -233,17 +233,23 @@ spec fn Outline.ends_as(self, scopes: [Scope], used: [Symbol], import_scope: Int
     }
 }
 
-proof fn outline_ends(outline: Outline, scopes: [Scope], pieces: [Piece], used: [Symbol]) {
+proof fn outline_ends(
+  outline: Outline,
+  scopes: [Scope],
+  pieces: [Piece],
+  files: [List<Piece>],
+  used: [Symbol],
+) {
   require outline.is_of(pieces, pieces.size),
     outline.open.size == 1,
     outline.ends_as(scopes, used, import_scope_of(pieces))
-  require lists_imports(used, pieces), not declares_an_import(pieces)
+  require lists_imports(used, pieces, files), not declares_an_import(pieces)
   claim are_nested(scopes) and has_true_spans(scopes, pieces) by {
     unfold outline.has_spans_of(pieces, pieces.size)
   }
 
   claim has_true_references(scopes, pieces, pieces.size)
-  claim has_true_declarations(scopes, pieces) by {
+  claim has_true_declarations(scopes, pieces, files) by {
     unfold outline.has_declarations_of(pieces, pieces.size)
   }
 

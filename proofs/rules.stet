@@ -2,89 +2,107 @@
 
 part of emitter
 
-proof fn seen_is_reached(scopes: [Scope], pieces: [Piece], at: Int) {
-  require describes(scopes, pieces), 0 <= at <= pieces.size
+proof fn seen_is_reached(scopes: [Scope], pieces: [Piece], files: [List<Piece>], at: Int) {
+  require describes(scopes, pieces, files), 0 <= at <= pieces.size
   claim 0 <= nearest_scope(pieces, at) < scopes.size by {
     prove scopes_around(pieces, at).has(nearest_scope(pieces, at))
   }
 
   claim every symbol: Symbol {
     every home: Int {
-      is_seen(pieces, at, symbol, home) == reaches(scopes, symbol, home, nearest_scope(pieces, at))
+      is_seen(pieces, files, at, symbol, home)
+        == reaches(scopes, symbol, home, nearest_scope(pieces, at))
     }
   }
 
   claim every symbol: Symbol {
-    is_in_scope(pieces, at, symbol) == sees(scopes, nearest_scope(pieces, at), symbol)
+    is_in_scope(pieces, files, at, symbol) == sees(scopes, nearest_scope(pieces, at), symbol)
   }
 }
 
-proof fn piece_is_listed(scopes: [Scope], pieces: [Piece], at: Int) {
-  require describes(scopes, pieces), 0 <= at < pieces.size
+proof fn piece_is_listed(scopes: [Scope], pieces: [Piece], files: [List<Piece>], at: Int) {
+  require describes(scopes, pieces, files), 0 <= at < pieces.size
   claim scopes.get(nearest_scope(pieces, at)) is some(scope) and scope.lists(pieces[at])
 }
 
-proof fn declared_is_listed(scopes: [Scope], pieces: [Piece]) {
-  require describes(scopes, pieces)
-  claim every symbol: Symbol { is_declared(pieces, symbol) == is_listed(scopes, symbol) }
+proof fn declared_is_listed(scopes: [Scope], pieces: [Piece], files: [List<Piece>]) {
+  require describes(scopes, pieces, files)
+  claim every symbol: Symbol {
+    is_declared(pieces, files, symbol) == is_listed(scopes, symbol)
+  }
 }
 
-proof fn together_alike(scopes: [Scope], pieces: [Piece], a: Symbol, b: Symbol) {
-  require describes(scopes, pieces)
-  claim are_in_scope_together(pieces, a, b) == are_seen_together(scopes, a, b)
+proof fn together_alike(
+  scopes: [Scope],
+  pieces: [Piece],
+  files: [List<Piece>],
+  a: Symbol,
+  b: Symbol,
+) {
+  require describes(scopes, pieces, files)
+  claim are_in_scope_together(pieces, files, a, b) == are_seen_together(scopes, a, b)
 
   prove every at in 0..=pieces.size {
-    (is_in_scope(pieces, at, a) and is_in_scope(pieces, at, b))
+    (is_in_scope(pieces, files, at, a) and is_in_scope(pieces, files, at, b))
         == (sees(scopes, nearest_scope(pieces, at), a)
           and sees(scopes, nearest_scope(pieces, at), b))
       and 0 <= nearest_scope(pieces, at) < scopes.size
   } by {
-    seen_is_reached(scopes, pieces, at)
+    seen_is_reached(scopes, pieces, files, at)
   }
 }
 
-proof fn fixed_alike(scopes: [Scope], pieces: [Piece], at: Int, key: Str, language: Language) {
-  require describes(scopes, pieces), 0 <= at <= pieces.size
-  claim has_fixed_in_scope(pieces, at, key, language)
+proof fn fixed_alike(
+  scopes: [Scope],
+  pieces: [Piece],
+  files: [List<Piece>],
+  at: Int,
+  key: Str,
+  language: Language,
+) {
+  require describes(scopes, pieces, files), 0 <= at <= pieces.size
+  claim has_fixed_in_scope(pieces, files, at, key, language)
     == sees_fixed(scopes, nearest_scope(pieces, at), key, language)
 }
 
 proof fn globals_alike(
   scopes: [Scope],
   pieces: [Piece],
+  files: [List<Piece>],
   globals: Set<Text>,
   key: Text,
   language: Language,
 ) {
-  require describes(scopes, pieces), lists_globals(globals, scopes, scopes.size, language)
-  claim globals.has(key) == is_global(pieces, key, language)
+  require describes(scopes, pieces, files), lists_globals(globals, scopes, scopes.size, language)
+  claim globals.has(key) == is_global(pieces, files, key, language)
 
   prove every at, piece in pieces {
     if piece is :raw_reference(name) | :global_reference(name)
         and language.name_key(name) == key
-        and not has_fixed_in_scope(pieces, at, key, language) {
+        and not has_fixed_in_scope(pieces, files, at, key, language) {
       globals.has(key)
     }
   } by {
-    fixed_alike(scopes, pieces, at, key, language)
+    fixed_alike(scopes, pieces, files, at, key, language)
   }
 
   prove every number in 0..scopes.size {
-    if uses_global(scopes, number, key, language) { is_global(pieces, key, language) }
+    if uses_global(scopes, number, key, language) { is_global(pieces, files, key, language) }
   } by {
-    global_is_written(scopes, pieces, number, key, language)
+    global_is_written(scopes, pieces, files, number, key, language)
   }
 }
 
 proof fn global_is_written(
   scopes: [Scope],
   pieces: [Piece],
+  files: [List<Piece>],
   number: Int,
   key: Text,
   language: Language,
 ) {
-  require describes(scopes, pieces), uses_global(scopes, number, key, language)
-  claim is_global(pieces, key, language)
+  require describes(scopes, pieces, files), uses_global(scopes, number, key, language)
+  claim is_global(pieces, files, key, language)
 }
 
 // All that `check_scopes` and `choose_names` claim.
@@ -103,58 +121,62 @@ spec fn is_well_named(
 
 proof fn rules_are_kept(
   pieces: [Piece],
+  files: [List<Piece>],
   scopes: [Scope],
   globals: Set<Text>,
   names: Map<Symbol, Text>,
   language: Language,
 ) {
-  require describes(scopes, pieces), is_well_named(scopes, globals, names, language)
-  claim are_names_legal(pieces, names, language)
+  require describes(scopes, pieces, files), is_well_named(scopes, globals, names, language)
+  claim are_names_legal(pieces, files, names, language)
 
-  claim is_nothing_shadowed(pieces, names, language)
-  claim is_nothing_captured(pieces, names, language) by {
+  claim is_nothing_shadowed(pieces, files, names, language)
+  claim is_nothing_captured(pieces, files, names, language) by {
     prove every at, piece in pieces {
       if piece is :reference(symbol) {
-        any home: Int { is_found_first(pieces, at, symbol, home, names, language) }
+        any home: Int {
+          is_found_first(pieces, files, at, symbol, home, names, language)
+        }
       }
     } by {
       if piece is :reference(symbol) {
-        reference_is_found(pieces, scopes, globals, names, at, symbol, language)
+        reference_is_found(pieces, files, scopes, globals, names, at, symbol, language)
       }
     }
 
     prove every at, piece in pieces {
       every symbol, name in names {
         if piece is :raw_reference(used) | :global_reference(used)
-            and is_in_scope(pieces, at, symbol)
+            and is_in_scope(pieces, files, at, symbol)
             and is_same_name(name, used, language) {
           symbol.identity.is_fixed and piece is :raw_reference(_)
         }
       }
     } by {
       if piece is :raw_reference(used) | :global_reference(used) {
-        text_is_not_captured(pieces, scopes, globals, names, at, used, symbol, language)
+        text_is_not_captured(pieces, files, scopes, globals, names, at, used, symbol, language)
       }
     }
   }
 
-  claim are_spellings_kept(pieces, names, language) by {
-    prove every key: Text { globals.has(key) == is_global(pieces, key, language) } by {
-      globals_alike(scopes, pieces, globals, key, language)
+  claim are_spellings_kept(pieces, files, names, language) by {
+    prove every key: Text { globals.has(key) == is_global(pieces, files, key, language) } by {
+      globals_alike(scopes, pieces, files, globals, key, language)
     }
   }
 
   prove every a: Symbol {
     every b: Symbol {
-      are_in_scope_together(pieces, a, b) == are_seen_together(scopes, a, b)
+      are_in_scope_together(pieces, files, a, b) == are_seen_together(scopes, a, b)
     }
   } by {
-    together_alike(scopes, pieces, a, b)
+    together_alike(scopes, pieces, files, a, b)
   }
 }
 
 proof fn reference_is_found(
   pieces: [Piece],
+  files: [List<Piece>],
   scopes: [Scope],
   globals: Set<Text>,
   names: Map<Symbol, Text>,
@@ -162,18 +184,20 @@ proof fn reference_is_found(
   symbol: Symbol,
   language: Language,
 ) {
-  require describes(scopes, pieces), is_well_named(scopes, globals, names, language)
+  require describes(scopes, pieces, files), is_well_named(scopes, globals, names, language)
   require 0 <= at < pieces.size, pieces[at] is :reference(used) and used == symbol
-  claim any home: Int { is_found_first(pieces, at, symbol, home, names, language) }
+  claim any home: Int {
+    is_found_first(pieces, files, at, symbol, home, names, language)
+  }
 
-  seen_is_reached(scopes, pieces, at)
-  piece_is_listed(scopes, pieces, at)
+  seen_is_reached(scopes, pieces, files, at)
+  piece_is_listed(scopes, pieces, files, at)
   here = nearest_scope(pieces, at)
   prove is_sound(scopes, here, language) and scopes[here].referenced.has(symbol)
   prove is_innermost(scopes, symbol, here, language)
   prove every home: Int {
     if reaches(scopes, symbol, home, here) and not is_hidden(scopes, symbol, home, here, language) {
-      is_found_first(pieces, at, symbol, home, names, language)
+      is_found_first(pieces, files, at, symbol, home, names, language)
     }
   } by {
     prove is_listed(scopes, symbol) and is_sound(scopes, home, language)
@@ -196,6 +220,7 @@ proof fn reference_is_found(
 
 proof fn text_is_not_captured(
   pieces: [Piece],
+  files: [List<Piece>],
   scopes: [Scope],
   globals: Set<Text>,
   names: Map<Symbol, Text>,
@@ -204,15 +229,15 @@ proof fn text_is_not_captured(
   symbol: Symbol,
   language: Language,
 ) {
-  require describes(scopes, pieces), is_well_named(scopes, globals, names, language)
+  require describes(scopes, pieces, files), is_well_named(scopes, globals, names, language)
   require 0 <= at < pieces.size,
     pieces[at] is :raw_reference(name) | :global_reference(name) and name == used
-  require is_in_scope(pieces, at, symbol),
+  require is_in_scope(pieces, files, at, symbol),
     names.get(symbol) is some(own) and is_same_name(own, used, language)
   claim symbol.identity.is_fixed and pieces[at] is :raw_reference(_)
 
-  seen_is_reached(scopes, pieces, at)
-  piece_is_listed(scopes, pieces, at)
+  seen_is_reached(scopes, pieces, files, at)
+  piece_is_listed(scopes, pieces, files, at)
   here = nearest_scope(pieces, at)
   key = language.name_key(used)
   prove is_sound(scopes, here, language)

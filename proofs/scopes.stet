@@ -14,11 +14,11 @@ spec fn are_nested(scopes: [Scope]) -> Bool {
   }
 }
 
-spec fn describes(scopes: [Scope], pieces: [Piece]) -> Bool {
+spec fn describes(scopes: [Scope], pieces: [Piece], files: [List<Piece>]) -> Bool {
   opaque
   are_nested(scopes)
     and has_true_spans(scopes, pieces)
-    and has_true_declarations(scopes, pieces)
+    and has_true_declarations(scopes, pieces, files)
     and has_true_references(scopes, pieces, pieces.size)
 }
 
@@ -35,11 +35,11 @@ spec fn has_true_spans(scopes: [Scope], pieces: [Piece]) -> Bool {
     }
 }
 
-spec fn has_true_declarations(scopes: [Scope], pieces: [Piece]) -> Bool {
+spec fn has_true_declarations(scopes: [Scope], pieces: [Piece], files: [List<Piece>]) -> Bool {
   opaque
   every symbol: Symbol {
     every scope: Int {
-      is_declared_in(pieces, symbol, scope)
+      is_declared_in(pieces, files, symbol, scope)
         == (0 <= scope < scopes.size and scopes[scope].declared.has(symbol))
     }
   }
