@@ -30,6 +30,7 @@ part proofs/rules
 part proofs/mistakes
 part proofs/verbatim
 part proofs/linking
+part proofs/joint_naming
 
 import type_parts { Nothing }
 import ./register { Holder, Name, Register, covers }

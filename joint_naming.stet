@@ -6,18 +6,58 @@ part of emitter
 
 // Returns each file's names.
 fn choose_all_names(drafts: [Draft], language: Language) -> List<Map<Symbol, Text>> fails Unnamed {
-  var joined = List<Scope>()
-  for file, draft in drafts { draft.add_scopes(edit joined, file, language) }
+  proved require every draft in drafts { draft.is_whole(language) }
+  claim if succeeds { are_well_named(drafts, result, language) }
+  claim if fails unnamed {
+    unnamed.problem is :no_legal_name(_) or has_bad_fixed_name(unnamed.symbol, language)
+  }
 
+  joined = join_scopes(drafts, language)
   chosen = choose_names(joined, Set(), language)
-  List.filled_by(drafts.size, file => drafts[file].names_from(chosen, file))
+  var names = List<Map<Symbol, Text>>()
+  for file, draft in drafts {
+    invariant names.size == file
+    invariant every done in 0..file { drafts[done].takes_names(names[done], chosen, done) }
+
+    names.push(draft.names_from(chosen, file))
+  }
+
+  proof joined_names_are_good(drafts, joined, chosen, names, language)
+  names
+}
+
+fn join_scopes(drafts: [Draft], language: Language) -> List<Scope> {
+  claim are_joined(result, drafts, drafts.size, language)
+
+  var joined = List<Scope>()
+  for file, draft in drafts {
+    invariant are_joined(joined, drafts, file, language)
+
+    spec before = joined
+    draft.add_scopes(edit joined, file, language)
+    proof joining_goes_on(before, joined, drafts, file, language)
+  }
+
+  joined
 }
 
 // The file's scopes go inside one that declares its globals, so that only this file avoids them.
 fn Draft.add_scopes(self, edit joined: List<Scope>, file: Int, language: Language) {
+  claim joined.size == (old joined).size + 1 + @scopes.size
+  claim every at, each in old joined { identical(joined[at], each) }
+  claim @is_joined_at(joined, (old joined).size, file, language)
+
   first = joined.size + 1
   joined.push(Scope { last_inside: first + @scopes.size - 1, declared: @global_symbols(language) })
-  for each in @scopes {
+  for done, each in @scopes {
+    invariant joined.size == first + done
+    invariant every at, earlier in old joined { identical(joined[at], earlier) }
+    invariant joined[first - 1].last_inside == first + @scopes.size - 1
+    invariant @lists_global_symbols(joined[first - 1].declared, language)
+    invariant every number in 0..done {
+      @is_joined_as(joined[first + number], @scopes[number], first, file)
+    }
+
     declared = each.declared.map(symbol => @stand_in(symbol, file))
     joined.push(Scope { last_inside: first + each.last_inside, declared })
   }
@@ -25,6 +65,8 @@ fn Draft.add_scopes(self, edit joined: List<Scope>, file: Int, language: Languag
 
 // Returns the globals as if raw text had declared them.
 fn Draft.global_symbols(self, language: Language) -> List<Symbol> {
+  claim @lists_global_symbols(result, language)
+
   @scopes
     .flat_map(each => each.raw_references + each.global_references)
     .filter(name => @globals.has(language.name_key(name)))
@@ -38,9 +80,23 @@ fn Draft.stand_in(self, symbol: Symbol, file: Int) -> Symbol {
 }
 
 fn Draft.names_from(self, chosen: Map<Symbol, Text>, file: Int) -> Map<Symbol, Text> {
+  claim @takes_names(result, chosen, file)
+
   var names = Map<Symbol, Text>()
-  for each in @scopes {
-    for symbol in each.declared { names[symbol] = chosen[@stand_in(symbol, file)] }
+  for number, each in @scopes {
+    invariant every symbol: Symbol { names.has(symbol) == is_listed(@scopes[..number], symbol) }
+    invariant every symbol, name in names { chosen.get(@stand_in(symbol, file)) == name }
+
+    for done, symbol in each.declared {
+      invariant every other: Symbol {
+        names.has(other)
+          == (is_listed(@scopes[..number], other) or each.declared[..done].has(other))
+      }
+
+      invariant every other, name in names { chosen.get(@stand_in(other, file)) == name }
+
+      names[symbol] = chosen[@stand_in(symbol, file)]
+    }
   }
 
   names
@@ -49,6 +105,9 @@ fn Draft.names_from(self, chosen: Map<Symbol, Text>, file: Int) -> Map<Symbol, T
 // Returns the first file that declares this symbol of the joined scopes. Those that import it under
 // its fixed name aren't to blame for that name.
 fn find_declarer(drafts: [Draft], wanted: Symbol) -> Int {
+  claim 0 <= result < drafts.size
+  claim not wanted.identity.is_fixed or is_listed(drafts[result].scopes, wanted)
+
   for file, draft in drafts {
     if draft.borrowed.has(wanted) { continue }
     if draft.scopes.any(

@@ -1,0 +1,247 @@
+// Carries what `choose_names` establishes of the joined scopes over to each file's own.
+
+part of emitter
+
+spec fn Draft.is_whole(self, language: Language) -> Bool {
+  are_nested(@scopes) and lists_globals(@globals, @scopes, @scopes.size, language)
+}
+
+spec fn Draft.lists_global_symbols(self, symbols: [Symbol], language: Language) -> Bool {
+  opaque
+  (every symbol in symbols {
+    symbol.identity.is_fixed and @globals.has(language.name_key(symbol.identity.spelling))
+  })
+    and every each in @scopes {
+      every name in each.raw_references + each.global_references {
+        not @globals.has(language.name_key(name))
+          or any symbol in symbols { symbol.identity.spelling == name }
+      }
+    }
+}
+
+spec fn Draft.is_joined_as(self, joined: Scope, own: Scope, first: Int, file: Int) -> Bool {
+  joined.last_inside == first + own.last_inside
+    and joined.declared.size == own.declared.size
+    and every at, symbol in own.declared { joined.declared[at] == @stand_in(symbol, file) }
+}
+
+// Whether the scope of the file's globals is at `start`, with the file's scopes after it.
+spec fn Draft.is_joined_at(
+  self,
+  joined: [Scope],
+  start: Int,
+  file: Int,
+  language: Language,
+) -> Bool {
+  opaque
+  0 <= start
+    and start + @scopes.size < joined.size
+    and joined[start].last_inside == start + @scopes.size
+    and @lists_global_symbols(joined[start].declared, language)
+    and every number, own in @scopes {
+      @is_joined_as(joined[start + 1 + number], own, start + 1, file)
+    }
+}
+
+// Whether the joined scopes are those of the first `count` files, and no others.
+spec fn are_joined(joined: [Scope], drafts: [Draft], count: Int, language: Language) -> Bool {
+  opaque
+  0 <= count <= drafts.size
+    and (every file in 0..count {
+      any start in 0..joined.size { drafts[file].is_joined_at(joined, start, file, language) }
+    })
+    and every scope in 0..joined.size { is_of_a_file(joined, scope, drafts, language) }
+}
+
+spec fn is_of_a_file(joined: [Scope], scope: Int, drafts: [Draft], language: Language) -> Bool {
+  any file, draft in drafts {
+    any start in 0..=scope {
+      draft.is_joined_at(joined, start, file, language) and scope <= start + draft.scopes.size
+    }
+  }
+}
+
+proof fn joining_goes_on(
+  before: [Scope],
+  after: [Scope],
+  drafts: [Draft],
+  count: Int,
+  language: Language,
+) {
+  require 0 <= count < drafts.size, are_joined(before, drafts, count, language)
+  require after.size == before.size + 1 + drafts[count].scopes.size
+  require every at, each in before { identical(after[at], each) }
+  require drafts[count].is_joined_at(after, before.size, count, language)
+  claim are_joined(after, drafts, count + 1, language)
+
+  prove every file, draft in drafts {
+    every start in 0..before.size {
+      if draft.is_joined_at(before, start, file, language) {
+        draft.is_joined_at(after, start, file, language)
+      }
+    }
+  } by {
+    unfold draft.is_joined_at(before, start, file, language)
+    unfold draft.is_joined_at(after, start, file, language)
+  }
+
+  unfold are_joined(before, drafts, count, language)
+  prove every scope in 0..after.size { is_of_a_file(after, scope, drafts, language) }
+}
+
+spec fn Draft.takes_names(
+  self,
+  names: Map<Symbol, Text>,
+  chosen: Map<Symbol, Text>,
+  file: Int,
+) -> Bool {
+  (every symbol: Symbol { names.has(symbol) == is_listed(@scopes, symbol) })
+    and every symbol, name in names { chosen.get(@stand_in(symbol, file)) == name }
+}
+
+// Whether the file declares this symbol itself, and an emitter made it.
+spec fn Draft.owns(self, symbol: Symbol) -> Bool {
+  symbol.identity.origin is :made(_) and is_listed(@scopes, symbol) and not @borrowed.has(symbol)
+}
+
+spec fn are_well_named(drafts: [Draft], names: [Map<Symbol, Text>], language: Language) -> Bool {
+  names.size == drafts.size
+    and (every file, draft in drafts {
+      gives_good_names(names[file], draft.scopes, draft.globals, language)
+        and shadows_nothing(names[file], draft.scopes, language)
+    })
+    and every i, a in drafts {
+      every j, b in drafts {
+        every symbol: Symbol {
+          if a.owns(symbol) and b.owns(symbol) { names[i].get(symbol) == names[j].get(symbol) }
+        }
+      }
+    }
+}
+
+proof fn joined_names_are_good(
+  drafts: [Draft],
+  joined: [Scope],
+  chosen: Map<Symbol, Text>,
+  names: [Map<Symbol, Text>],
+  language: Language,
+) {
+  require every draft in drafts { draft.is_whole(language) }
+  require are_joined(joined, drafts, drafts.size, language)
+  require gives_good_names(chosen, joined, Set(), language),
+    shadows_nothing(chosen, joined, language)
+  require names.size == drafts.size
+  require every file, draft in drafts { draft.takes_names(names[file], chosen, file) }
+  claim are_well_named(drafts, names, language)
+
+  prove every file, draft in drafts {
+    every start in 0..joined.size {
+      if draft.is_joined_at(joined, start, file, language) {
+        gives_good_names(names[file], draft.scopes, draft.globals, language)
+          and shadows_nothing(names[file], draft.scopes, language)
+      }
+    }
+  } by {
+    file_names_are_good(draft, file, joined, start, chosen, names[file], language)
+  }
+
+  unfold are_joined(joined, drafts, drafts.size, language)
+}
+
+proof fn file_names_are_good(
+  draft: Draft,
+  file: Int,
+  joined: [Scope],
+  start: Int,
+  chosen: Map<Symbol, Text>,
+  names: Map<Symbol, Text>,
+  language: Language,
+) {
+  require draft.is_whole(language), draft.is_joined_at(joined, start, file, language)
+  require gives_good_names(chosen, joined, Set(), language),
+    shadows_nothing(chosen, joined, language)
+  require draft.takes_names(names, chosen, file)
+  claim gives_good_names(names, draft.scopes, draft.globals, language) by {
+    prove every symbol, name in names {
+      if not symbol.identity.is_fixed { not draft.globals.has(language.name_key(name)) }
+    } by {
+      global_is_avoided(draft, file, joined, start, chosen, symbol, name, language)
+    }
+  }
+
+  claim shadows_nothing(names, draft.scopes, language) by {
+    prove every a: Symbol {
+      every b: Symbol {
+        every scope: Int {
+          if sees(draft.scopes, scope, a) and sees(draft.scopes, scope, b) {
+            are_seen_together(joined, draft.stand_in(a, file), draft.stand_in(b, file))
+          }
+        }
+      }
+    } by {
+      is_seen_when_joined(draft, file, joined, start, scope, a, language)
+      is_seen_when_joined(draft, file, joined, start, scope, b, language)
+    }
+  }
+}
+
+proof fn is_seen_when_joined(
+  draft: Draft,
+  file: Int,
+  joined: [Scope],
+  start: Int,
+  scope: Int,
+  symbol: Symbol,
+  language: Language,
+) {
+  require are_nested(draft.scopes), draft.is_joined_at(joined, start, file, language)
+  require sees(draft.scopes, scope, symbol)
+  claim 0 <= start + 1 + scope < joined.size
+  claim sees(joined, start + 1 + scope, draft.stand_in(symbol, file))
+
+  unfold draft.is_joined_at(joined, start, file, language)
+  prove every outer in 0..draft.scopes.size {
+    if reaches(draft.scopes, symbol, outer, scope) {
+      reaches(joined, draft.stand_in(symbol, file), start + 1 + outer, start + 1 + scope)
+    }
+  } by {
+    prove draft.is_joined_as(joined[start + 1 + outer], draft.scopes[outer], start + 1, file)
+  }
+}
+
+proof fn global_is_avoided(
+  draft: Draft,
+  file: Int,
+  joined: [Scope],
+  start: Int,
+  chosen: Map<Symbol, Text>,
+  symbol: Symbol,
+  name: Text,
+  language: Language,
+) {
+  require draft.is_whole(language), draft.is_joined_at(joined, start, file, language)
+  require gives_good_names(chosen, joined, Set(), language),
+    shadows_nothing(chosen, joined, language)
+  require is_listed(draft.scopes, symbol), not symbol.identity.is_fixed
+  require chosen.get(draft.stand_in(symbol, file)) == name
+
+  spec key = language.name_key(name)
+  claim not draft.globals.has(key)
+
+  unfold draft.is_joined_at(joined, start, file, language)
+  outside = joined[start].declared
+  if draft.globals.has(key) {
+    prove any each in outside { is_fixed_as(each, key, language) } by {
+      unfold draft.lists_global_symbols(outside, language)
+    }
+
+    if outside.first_where(each => is_fixed_as(each, key, language)) is some(rival)
+        and draft.scopes.find_where(each => each.declared.has(symbol)) is some(scope) {
+      prove reaches(draft.scopes, symbol, scope, scope)
+      is_seen_when_joined(draft, file, joined, start, scope, symbol, language)
+      prove reaches(joined, rival, start, start + 1 + scope)
+      prove is_listed(joined, rival)
+        and are_seen_together(joined, draft.stand_in(symbol, file), rival)
+    }
+  }
+}
