@@ -21,6 +21,7 @@ part joint_naming
 part meaning
 part rules
 part mistakes
+part file_rules
 part proofs/sections
 part proofs/scopes
 part proofs/outline
@@ -31,6 +32,7 @@ part proofs/mistakes
 part proofs/verbatim
 part proofs/linking
 part proofs/joint_naming
+part proofs/files
 
 import type_parts { Nothing }
 import ./register { Holder, Name, Register, covers }
@@ -108,11 +110,7 @@ fn write(
   import_text: Str,
   language: Language,
 ) -> Text fails Problem {
-  claim fails == any piece in pieces {
-    (piece is :name(symbol) and not names.has(symbol))
-      or (piece is :member(field) and not names.has(field) and not sources.has(field))
-  }
-
+  claim fails == lacks_a_name(pieces, names, sources)
   claim if succeeds and is_blank(language.indentation) {
     unindented(result) == unindented(file_text(pieces, names, sources, import_text))
   }

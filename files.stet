@@ -17,14 +17,79 @@ type Draft {
 // uses from the outermost scopes of the others, and a symbol that several declare has one name.
 pub fn Emitter.render_all(self, files: [File], language: Language) -> List<Output>
     fails FileProblem {
-  check_modules(files)
-  flat = files.map(file => {
-    flatten(file.fragment, @contents) catch problem { fail file.blame(problem) }
-  })
+  spec wholes = files.map(file => expanded(file.fragment.pieces.value, SpecMap.of(@contents)))
 
+  // It fails if any file has a mistake, and otherwise only if the language falls short.
+  claim if succeeds { not has_duplicate_module(files) }
+  claim if succeeds {
+    every whole in wholes { not has_mistake(whole, wholes, language) }
+  }
+
+  claim if fails error { is_rightly_blamed(error, files, wholes, language) }
+
+  claim if succeeds { are_files_well_named(result, wholes, language) }
+  claim if succeeds { have_one_name_each(result, wholes) }
+  claim if succeeds { have_true_sources(result, files, wholes) }
+  claim if succeeds and is_blank(language.indentation) {
+    are_written_out(result, files, wholes, language)
+  }
+
+  check_modules(files)
+  flat = @flatten_all(files)
+  prove identical(flat, wholes)
   directory = Directory(flat)
+  drafts = draft_all(flat, files, directory, language)
+  names = choose_all_names(drafts, language) catch unnamed {
+    declarer = find_declarer(drafts, unnamed.symbol)
+    proof if unnamed.problem is not :no_legal_name(_) {
+      bad_name_is_mistake(drafts[declarer], flat[declarer], flat, unnamed.symbol, language)
+    }
+
+    fail files[declarer].blame(unnamed.problem)
+  }
+
+  proof all_keep_rules(drafts, flat, names, language)
+  outputs = finish_all(drafts, names, flat, files, directory, language)
+  proof outputs_keep_rules(outputs, drafts, names, flat, files, language)
+  outputs
+}
+
+fn Emitter.flatten_all(self, files: [File]) -> List<List<read Piece>> fails FileProblem {
+  spec wholes = files.map(file => expanded(file.fragment.pieces.value, SpecMap.of(@contents)))
+
+  claim if succeeds {
+    identical(result, wholes) and every whole in wholes { not has_section(whole) }
+  }
+
+  claim if fails error {
+    any number, file in files { file.module == error.module and has_section(wholes[number]) }
+  }
+
+  var flat = List<List<read Piece>>()
+  for number, file in files {
+    invariant identical(flat, wholes[..number]) and every whole in flat { not has_section(whole) }
+
+    flat.push(flatten(file.fragment, @contents) catch problem { fail file.blame(problem) })
+  }
+
+  flat
+}
+
+fn draft_all(
+  flat: [List<read Piece>],
+  files: [File],
+  directory: Directory,
+  language: Language,
+) -> List<Draft> fails FileProblem {
+  proved require directory.is_of(flat) and files.size == flat.size
+  claim if succeeds { are_drafts_of(result, flat, language) }
+  claim if fails error { is_rightly_blamed(error, files, flat, language) }
+
   var drafts = List<Draft>()
   for number, file in files {
+    invariant drafts.size == number
+    invariant every done, draft in drafts { draft.is_of(flat[done], flat, language) }
+
     draft = Draft(number, flat, files, directory, language) catch problem {
       fail file.blame(problem)
     }
@@ -32,15 +97,43 @@ pub fn Emitter.render_all(self, files: [File], language: Language) -> List<Outpu
     drafts.push(draft)
   }
 
-  names = choose_all_names(drafts, language) catch unnamed {
-    fail files[find_declarer(drafts, unnamed.symbol)].blame(unnamed.problem)
+  drafts
+}
+
+fn finish_all(
+  drafts: [Draft],
+  names: [Map<Symbol, Text>],
+  flat: [List<read Piece>],
+  files: [File],
+  directory: Directory,
+  language: Language,
+) -> List<Output> fails FileProblem {
+  proved require directory.is_of(flat) and files.size == flat.size and names.size == flat.size
+  proved require are_drafts_of(drafts, flat, language)
+  proved require every number, pieces in flat {
+    keeps_naming_rules(pieces, flat, names[number], language)
   }
+
+  claim if succeeds {
+    result.size == files.size and every number, output in result {
+      is_finished(output, number, names, flat, files, language)
+    }
+  }
+
+  claim if fails error { is_rightly_blamed(error, files, flat, language) }
 
   var outputs = List<Output>()
   for number, file in files {
-    sources = directory.sources_for(number, flat[number], files, names)
+    invariant outputs.size == number
+    invariant every done, output in outputs {
+      is_finished(output, done, names, flat, files, language)
+    }
+
+    sources = directory.sources_for(number, flat, files, names)
+    proof unknown_names_alike(flat[number], flat, names[number], sources, language)
     output = drafts[number].finish(
       flat[number],
+      proof_only(flat),
       names[number],
       sources,
       file.module,
@@ -63,12 +156,15 @@ fn Draft.new(
   language: Language,
 ) -> Draft fails Problem {
   proved require directory.is_of(flat) and 0 <= file < flat.size
+  claim if succeeds { result.is_of(flat[file], flat, language) }
+  claim if fails { has_mistake(flat[file], flat, language) }
 
   pieces = flat[file]
   spelled_out = gather_imports(pieces)
   borrowed = directory.borrowed_by(file, flat)
   used_imports = directory.in_turn(spelled_out, borrowed, files)
   scopes = find_scopes(pieces, proof_only(flat), used_imports)
+  proof mistakes_alike(scopes, pieces, flat, language)
   globals = check_scopes(scopes, language)
   Draft { borrowed, used_imports, scopes, globals }
 }
@@ -76,23 +172,51 @@ fn Draft.new(
 fn Draft.finish(
   self,
   pieces: [read Piece],
+  files: ProofOnly<List<List<Piece>>>,
   take names: Map<Symbol, Text>,
   take sources: Map<Symbol, Source>,
   module: Str,
   language: Language,
 ) -> Output fails Problem {
+  proved require lists_imports(@used_imports, pieces, files)
+  claim if succeeds {
+    identical(result.names, old names) and identical(result.sources, old sources)
+  }
+
+  claim if succeeds { not lacks_a_name(pieces, old names, old sources) }
+  claim if succeeds and is_blank(language.indentation) {
+    is_written_out(result.text, pieces, files, old names, old sources, module, language)
+  }
+
+  claim if fails problem {
+    lacks_a_name(pieces, old names, old sources)
+      or (problem is :no_import_format(_) and has_no_format(language))
+  }
+
   listed = @used_imports.sorted_by(symbol => {
     each = symbol.to_import("", sources)
     (each.module, each.name is not none, each.name else "")
   })
 
+  prove lists_imports(listed, pieces, files)
   import_text = format_imports(listed, names, sources, module, language)
   Output { text: write(pieces, names, sources, import_text, language), names, sources }
 }
 
 fn check_modules(files: [File]) fails FileProblem {
+  claim fails == has_duplicate_module(files)
+  claim if fails error { is_named_twice(error.module, files) }
+
   var modules = Set<Text>()
-  for file in files {
+  for number, file in files {
+    invariant every module: Text {
+      modules.has(module) == any earlier in 0..number { files[earlier].module == module }
+    }
+
+    invariant every second in 0..number {
+      every first in 0..second { files[first].module != files[second].module }
+    }
+
     if not modules.add(file.module) { fail file.blame(:duplicate_module(file.module)) }
   }
 }

@@ -150,12 +150,28 @@ fn Directory.in_turn(
 fn Directory.sources_for(
   self,
   file: Int,
-  pieces: [read Piece],
+  flat: [List<read Piece>],
   files: [File],
   names: [Map<Symbol, Text>],
 ) -> Map<Symbol, Source> {
+  proved require @is_of(flat) and 0 <= file < flat.size
+  claim lists_sources(result, flat[file], flat, files, names)
+
+  prove every symbol: Symbol { knows_home(self, flat, file, symbol) } by {
+    home_is_known(self, flat, file, symbol)
+  }
+
   var sources = Map<Symbol, Source>()
-  for piece in pieces {
+  for done, piece in flat[file] {
+    invariant every symbol: Symbol {
+      sources.has(symbol)
+        == (is_foreign(flat[file], flat, symbol) and any earlier in flat[file][..done] {
+          earlier is :reference(used) | :member(used) and used == symbol
+        })
+    }
+
+    invariant every symbol, source in sources { is_source(source, symbol, flat, files, names) }
+
     if piece is :reference(symbol) | :member(symbol) and @home_outside(file, symbol) is some(home) {
       sources[symbol] = Source { module: files[home.file].module, name: names[home.file][symbol] }
     }

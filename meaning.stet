@@ -98,6 +98,13 @@ spec fn is_borrowed(pieces: [Piece], files: [List<Piece>], symbol: Symbol) -> Bo
     and any file in files { is_exported(file, symbol) }
 }
 
+// Whether the file uses the symbol, and only other files declare it.
+spec fn is_foreign(pieces: [Piece], files: [List<Piece>], symbol: Symbol) -> Bool {
+  (any piece in pieces { piece is :reference(used) | :member(used) and used == symbol })
+    and not is_own(pieces, symbol)
+    and any file in files { is_own(file, symbol) }
+}
+
 spec fn is_import(pieces: [Piece], files: [List<Piece>], symbol: Symbol) -> Bool {
   is_used_import(pieces, symbol) or is_borrowed(pieces, files, symbol)
 }

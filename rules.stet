@@ -95,17 +95,27 @@ spec fn are_spellings_kept(
   language: Language,
 ) -> Bool {
   every symbol, name in names {
-    spelling = symbol.identity.spelling
-    name == spelling
-      or not is_spelled_legally(symbol, language)
-      or is_reserved(spelling, language)
-      or is_global(pieces, files, language.name_key(spelling), language)
-      or any other, taken in names {
-        other != symbol
-          and is_same_name(taken, spelling, language)
-          and are_in_scope_together(pieces, files, symbol, other)
-      }
+    name == symbol.identity.spelling
+      or is_spelling_unavailable(pieces, files, symbol, names, language)
   }
+}
+
+spec fn is_spelling_unavailable(
+  pieces: [Piece],
+  files: [List<Piece>],
+  symbol: Symbol,
+  names: Map<Symbol, Text>,
+  language: Language,
+) -> Bool {
+  spelling = symbol.identity.spelling
+  not is_spelled_legally(symbol, language)
+    or is_reserved(spelling, language)
+    or is_global(pieces, files, language.name_key(spelling), language)
+    or any other, taken in names {
+      other != symbol
+        and is_same_name(taken, spelling, language)
+        and are_in_scope_together(pieces, files, symbol, other)
+    }
 }
 
 // Apart from indentation, the text is the pieces' text, with each symbol's one name wherever it's
@@ -236,6 +246,17 @@ spec fn are_imports_of(
           and each.module == source.module
           and each.name == source.name
       }
+  }
+}
+
+spec fn lacks_a_name(
+  pieces: [Piece],
+  names: Map<Symbol, Text>,
+  sources: Map<Symbol, Source>,
+) -> Bool {
+  any piece in pieces {
+    (piece is :name(symbol) and not names.has(symbol))
+      or (piece is :member(field) and not names.has(field) and not sources.has(field))
   }
 }
 

@@ -79,3 +79,31 @@ proof fn only_the_file_is_zero(pieces: [Piece], at: Int) {
 
   if 0 < at <= pieces.size { only_the_file_is_zero(pieces, at - 1) }
 }
+
+spec fn is_source(
+  source: Source,
+  symbol: Symbol,
+  flat: [List<Piece>],
+  files: [File],
+  names: [Map<Symbol, Text>],
+) -> Bool {
+  any home, pieces in flat {
+    home < files.size
+      and home < names.size
+      and files[home].module == source.module
+      and names[home].get(symbol) == source.name
+      and is_own(pieces, symbol)
+      and is_exported(pieces, symbol) == any each in flat { is_exported(each, symbol) }
+  }
+}
+
+spec fn lists_sources(
+  sources: Map<Symbol, Source>,
+  pieces: [Piece],
+  flat: [List<Piece>],
+  files: [File],
+  names: [Map<Symbol, Text>],
+) -> Bool {
+  (every symbol: Symbol { sources.has(symbol) == is_foreign(pieces, flat, symbol) })
+    and every symbol, source in sources { is_source(source, symbol, flat, files, names) }
+}

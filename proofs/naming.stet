@@ -167,17 +167,27 @@ spec fn keeps_spellings(
   language: Language,
 ) -> Bool {
   every symbol, name in names {
-    key = language.name_key(symbol.identity.spelling)
-    name == symbol.identity.spelling
-      or not is_spelled_legally(symbol, language)
-      or is_reserved(symbol.identity.spelling, language)
-      or globals.has(key)
-      or any other, taken in names {
-        other != symbol
-          and language.name_key(taken) == key
-          and are_seen_together(scopes, symbol, other)
-      }
+    name == symbol.identity.spelling or is_barred(symbol, names, scopes, globals, language)
   }
+}
+
+// Whether there's a reason why the symbol can't have its spelling.
+spec fn is_barred(
+  symbol: Symbol,
+  names: Map<Symbol, Text>,
+  scopes: [Scope],
+  globals: Set<Text>,
+  language: Language,
+) -> Bool {
+  key = language.name_key(symbol.identity.spelling)
+  not is_spelled_legally(symbol, language)
+    or is_reserved(symbol.identity.spelling, language)
+    or globals.has(key)
+    or any other, taken in names {
+      other != symbol
+        and language.name_key(taken) == key
+        and are_seen_together(scopes, symbol, other)
+    }
 }
 
 proof fn names_are_good(

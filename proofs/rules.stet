@@ -105,7 +105,7 @@ proof fn global_is_written(
   claim is_global(pieces, files, key, language)
 }
 
-// All that `check_scopes` and `choose_names` claim.
+// All that `check_scopes` and `choose_names` claim, apart from which spellings are kept.
 spec fn is_well_named(
   scopes: [Scope],
   globals: Set<Text>,
@@ -116,7 +116,6 @@ spec fn is_well_named(
     and lists_globals(globals, scopes, scopes.size, language)
     and gives_good_names(names, scopes, globals, language)
     and shadows_nothing(names, scopes, language)
-    and keeps_spellings(names, scopes, globals, language)
 }
 
 proof fn rules_are_kept(
@@ -159,7 +158,11 @@ proof fn rules_are_kept(
     }
   }
 
-  claim are_spellings_kept(pieces, files, names, language) by {
+  claim every symbol: Symbol {
+    if is_barred(symbol, names, scopes, globals, language) {
+      is_spelling_unavailable(pieces, files, symbol, names, language)
+    }
+  } by {
     prove every key: Text { globals.has(key) == is_global(pieces, files, key, language) } by {
       globals_alike(scopes, pieces, files, globals, key, language)
     }
