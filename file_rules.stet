@@ -48,6 +48,23 @@ spec fn keeps_naming_rules(
     and is_nothing_captured(pieces, files, names, language)
 }
 
+// A symbol is renamed only if its spelling is unavailable in this file, or in another that declares
+// it too. So an alias gives way to nothing outside its own file.
+spec fn are_all_spellings_kept(
+  outputs: [Output],
+  wholes: [List<Piece>],
+  language: Language,
+) -> Bool {
+  outputs.size == wholes.size and every number, whole in wholes {
+    every symbol, name in outputs[number].names {
+      name == symbol.identity.spelling or any other, pieces in wholes {
+        (other == number or (is_own(whole, symbol) and is_own(pieces, symbol)))
+          and is_spelling_unavailable(pieces, wholes, symbol, outputs[other].names, language)
+      }
+    }
+  }
+}
+
 // A symbol has one name in all the files that declare it.
 spec fn have_one_name_each(outputs: [Output], wholes: [List<Piece>]) -> Bool {
   outputs.size == wholes.size and every i, a in wholes {

@@ -28,6 +28,7 @@ pub fn Emitter.render_all(self, files: [File], language: Language) -> List<Outpu
   claim if fails error { is_rightly_blamed(error, files, wholes, language) }
 
   claim if succeeds { are_files_well_named(result, wholes, language) }
+  claim if succeeds { are_all_spellings_kept(result, wholes, language) }
   claim if succeeds { have_one_name_each(result, wholes) }
   claim if succeeds { have_true_sources(result, files, wholes) }
   claim if succeeds and is_blank(language.indentation) {
@@ -51,6 +52,7 @@ pub fn Emitter.render_all(self, files: [File], language: Language) -> List<Outpu
   proof all_keep_rules(drafts, flat, names, language)
   outputs = finish_all(drafts, names, flat, files, directory, language)
   proof outputs_keep_rules(outputs, drafts, names, flat, files, language)
+  proof outputs_keep_spellings(outputs, drafts, names, flat, language)
   outputs
 }
 

@@ -8,6 +8,7 @@ part of emitter
 fn choose_all_names(drafts: [Draft], language: Language) -> List<Map<Symbol, Text>> fails Unnamed {
   proved require every draft in drafts { draft.is_whole(language) }
   claim if succeeds { are_well_named(drafts, result, language) }
+  claim if succeeds { keep_spellings(drafts, result, language) }
   claim if fails unnamed {
     unnamed.problem is :no_legal_name(_) or has_bad_fixed_name(unnamed.symbol, language)
   }
@@ -23,6 +24,7 @@ fn choose_all_names(drafts: [Draft], language: Language) -> List<Map<Symbol, Tex
   }
 
   proof joined_names_are_good(drafts, joined, chosen, names, language)
+  proof joined_spellings_are_kept(drafts, joined, chosen, names, language)
   names
 }
 

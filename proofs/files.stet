@@ -184,3 +184,29 @@ proof fn outputs_keep_rules(
   claim have_true_sources(outputs, files, flat)
   claim if is_blank(language.indentation) { are_written_out(outputs, files, flat, language) }
 }
+
+proof fn outputs_keep_spellings(
+  outputs: [Output],
+  drafts: [Draft],
+  names: [Map<Symbol, Text>],
+  flat: [List<Piece>],
+  language: Language,
+) {
+  require are_drafts_of(drafts, flat, language),
+    are_well_named(drafts, names, language),
+    keep_spellings(drafts, names, language)
+  require outputs.size == flat.size,
+    every number, output in outputs { identical(output.names, names[number]) }
+  claim are_all_spellings_kept(outputs, flat, language)
+
+  prove every number, draft in drafts {
+    every symbol: Symbol {
+      draft.owns(symbol) == is_own(flat[number], symbol)
+        and (not is_barred(symbol, names[number], draft.scopes, draft.globals, language)
+          or is_spelling_unavailable(flat[number], flat, symbol, outputs[number].names, language))
+    }
+  } by {
+    owns_alike(draft, flat[number], flat, language)
+    rules_are_kept(flat[number], flat, draft.scopes, draft.globals, names[number], language)
+  }
+}

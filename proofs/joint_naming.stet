@@ -245,3 +245,184 @@ proof fn global_is_avoided(
     }
   }
 }
+
+spec fn keep_spellings(drafts: [Draft], names: [Map<Symbol, Text>], language: Language) -> Bool {
+  names.size == drafts.size and every file in 0..drafts.size {
+    every symbol, name in names[file] {
+      name == symbol.identity.spelling or is_barred_somewhere(symbol, file, drafts, names, language)
+    }
+  }
+}
+
+spec fn is_barred_somewhere(
+  symbol: Symbol,
+  file: Int,
+  drafts: [Draft],
+  names: [Map<Symbol, Text>],
+  language: Language,
+) -> Bool {
+  0 <= file < drafts.size and names.size == drafts.size and any other, draft in drafts {
+    (other == file or (drafts[file].owns(symbol) and draft.owns(symbol)))
+      and is_barred(symbol, names[other], draft.scopes, draft.globals, language)
+  }
+}
+
+proof fn joined_spellings_are_kept(
+  drafts: [Draft],
+  joined: [Scope],
+  chosen: Map<Symbol, Text>,
+  names: [Map<Symbol, Text>],
+  language: Language,
+) {
+  require every draft in drafts { draft.is_whole(language) }
+  require are_joined(joined, drafts, drafts.size, language)
+  require gives_good_names(chosen, joined, Set(), language),
+    keeps_spellings(chosen, joined, Set(), language)
+  require names.size == drafts.size
+  require every file, draft in drafts { draft.takes_names(names[file], chosen, file) }
+  claim keep_spellings(drafts, names, language)
+
+  prove every file in 0..drafts.size {
+    every symbol, name in names[file] {
+      if name != symbol.identity.spelling {
+        is_barred_somewhere(symbol, file, drafts, names, language)
+      }
+    }
+  } by {
+    own = drafts[file].stand_in(symbol, file)
+    prove chosen.get(own) == name and not symbol.identity.is_fixed
+    prove every rival, taken in chosen {
+      every scope: Int {
+        if rival != own
+            and is_same_name(taken, symbol.identity.spelling, language)
+            and sees(joined, scope, own)
+            and sees(joined, scope, rival) {
+          is_barred_somewhere(symbol, file, drafts, names, language)
+        }
+      }
+    } by {
+      rival_is_in_a_file(drafts, joined, chosen, names, file, symbol, rival, scope, language)
+    }
+
+    prove is_barred(own, chosen, joined, Set(), language)
+    prove if not is_spelled_legally(symbol, language)
+        or is_reserved(symbol.identity.spelling, language) {
+      is_barred(symbol, names[file], drafts[file].scopes, drafts[file].globals, language)
+    }
+  }
+}
+
+proof fn rival_is_in_a_file(
+  drafts: [Draft],
+  joined: [Scope],
+  chosen: Map<Symbol, Text>,
+  names: [Map<Symbol, Text>],
+  file: Int,
+  symbol: Symbol,
+  rival: Symbol,
+  scope: Int,
+  language: Language,
+) {
+  require every draft in drafts { draft.is_whole(language) }
+  require are_joined(joined, drafts, drafts.size, language),
+    gives_good_names(chosen, joined, Set(), language)
+  require names.size == drafts.size, 0 <= file < drafts.size
+  require every number, draft in drafts { draft.takes_names(names[number], chosen, number) }
+  require is_listed(drafts[file].scopes, symbol), not symbol.identity.is_fixed
+
+  spec own = drafts[file].stand_in(symbol, file)
+
+  require rival != own, sees(joined, scope, own), sees(joined, scope, rival)
+  require chosen.get(rival) is some(taken)
+    and is_same_name(taken, symbol.identity.spelling, language)
+
+  claim is_barred_somewhere(symbol, file, drafts, names, language)
+
+  // The outer of their two scopes is in some file, and so is all that's inside it.
+  prove every first: Int {
+    every second: Int {
+      if reaches(joined, own, first, scope) and reaches(joined, rival, second, scope) {
+        is_barred_somewhere(symbol, file, drafts, names, language)
+      }
+    }
+  } by {
+    outer = min(first, second)
+    prove is_of_a_file(joined, outer, drafts, language) by {
+      unfold are_joined(joined, drafts, drafts.size, language)
+    }
+
+    prove every other, draft in drafts {
+      every start in 0..=outer {
+        if draft.is_joined_at(joined, start, other, language)
+            and outer <= start + draft.scopes.size {
+          is_barred_somewhere(symbol, file, drafts, names, language)
+        }
+      }
+    } by {
+      stays_in_file(draft, other, joined, start, outer, language)
+      is_seen_apart(draft, other, joined, start, own, first, scope, language)
+      is_seen_apart(draft, other, joined, start, rival, second, scope, language)
+      here = scope - start - 1
+      prove sees(draft.scopes, here, symbol) and draft.stand_in(symbol, other) == own
+      prove other == file or (drafts[file].owns(symbol) and draft.owns(symbol))
+      prove draft.takes_names(names[other], chosen, other) and is_listed(joined, rival)
+      prove every each: Symbol {
+        if sees(draft.scopes, here, each) and draft.stand_in(each, other) == rival {
+          is_barred(symbol, names[other], draft.scopes, draft.globals, language)
+        }
+      } by {
+        prove is_listed(draft.scopes, each) and are_seen_together(draft.scopes, symbol, each)
+        prove names[other].get(each) == chosen.get(rival)
+      }
+
+      prove is_barred(symbol, names[other], draft.scopes, draft.globals, language)
+    }
+  }
+}
+
+proof fn stays_in_file(
+  draft: Draft,
+  file: Int,
+  joined: [Scope],
+  start: Int,
+  scope: Int,
+  language: Language,
+) {
+  require are_nested(draft.scopes), draft.is_joined_at(joined, start, file, language)
+  require start <= scope <= start + draft.scopes.size
+  claim 0 <= scope < joined.size and joined[scope].last_inside <= start + draft.scopes.size
+
+  unfold draft.is_joined_at(joined, start, file, language)
+  if scope > start {
+    prove draft.is_joined_as(joined[scope], draft.scopes[scope - start - 1], start + 1, file)
+  }
+}
+
+// What's seen in a file's part of the joined scopes is one of its globals or its symbols.
+proof fn is_seen_apart(
+  draft: Draft,
+  file: Int,
+  joined: [Scope],
+  start: Int,
+  seen: Symbol,
+  home: Int,
+  scope: Int,
+  language: Language,
+) {
+  require draft.is_joined_at(joined, start, file, language)
+  require start <= home <= start + draft.scopes.size, reaches(joined, seen, home, scope)
+  claim (seen.identity.is_fixed and draft.globals.has(language.name_key(seen.identity.spelling)))
+    or any symbol: Symbol {
+      sees(draft.scopes, scope - start - 1, symbol) and draft.stand_in(symbol, file) == seen
+    }
+
+  unfold draft.is_joined_at(joined, start, file, language)
+  if home == start {
+    unfold draft.lists_global_symbols(joined[start].declared, language)
+  } else if joined[home].declared.find(seen) is some(at) {
+    own = draft.scopes[home - start - 1]
+    prove draft.is_joined_as(joined[home], own, start + 1, file)
+    prove reaches(draft.scopes, own.declared[at], home - start - 1, scope - start - 1)
+    prove sees(draft.scopes, scope - start - 1, own.declared[at])
+  }
+}
