@@ -39,9 +39,9 @@
 - An import that I spell out, and an import between my files, are two imports even if they ask for the same name. Mine is listed first.
 - A file may import a symbol that one file exports and others declare only in inner scopes.
 - An illegal or reserved fixed name is the mistake of the first file that declares it, and not of one that imports it from there. So is a symbol that no legal name is left for, unless it's the alias that has none.
-- A number that a shared symbol passes over for another file's sake stays free for this file's other symbols.
+- A number that a symbol of several files passes over for another file's sake stays free for this file's other symbols.
 - A language that has both `format_imports_for` and `format_imports` uses the first. For a file that's rendered by itself, the module that it's writing for is empty.
 - For another file's symbol, `name_of` gives its alias if this file imports it, or its declared name if this file only writes it as a member.
-- A module name may be any text, even none, and two are the same only if they're spelled exactly alike.
+- A module name may be any text, even an empty one, and two are the same only if they're spelled exactly alike.
 - A literal's margin that starts the line after verbatim text's line break counts as spaces that I wrote. It stays even if the rest of that line is empty, and the later lines of its interpolation still get it.
 - An empty line is never indented, and no line break is added at the end of the output.

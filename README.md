@@ -75,12 +75,40 @@ The file gets `import re as re`, and generated names give way to it. If it's ill
 
 Use a symbol or a section only with the emitter that made it. **If a program has several emitters, give each its own name,** as in `Emitter("client")`. Then a stray symbol is out of scope, and a stray section is unfilled. Emitters with the same name or with none, and copies of one emitter, can take each other's symbols and sections for their own.
 
+## Several files
+`out.render_all(files, language)` renders a list of files that use each other's symbols, and returns an `Output` for each, in your order. This uses the `python` language from above:
+```stet
+var out = Emitter("schemas")
+user = out.symbol("User")
+team = out.symbol("Team")
+users = File { module: "users", fragment: "class {declare(user)}: team: '{team}'" }
+teams = File { module: "teams", fragment: "class {declare(team)}: owner: '{user}'" }
+
+for output in out.render_all([users, teams], python) { Console.print(output.text) }
+```
+```python
+from teams import Team as Team
+class User: team: 'Team'
+```
+```python
+from users import User as User
+class Team: owner: 'User'
+```
+- **A file exports** the symbols that it declares in its outermost scope, but not its imports or the names in its raw text. So don't wrap a whole file in `scope`.
+- **A file imports** another's export if it refers to it or mentions it, and doesn't declare it anywhere itself. Your format gets the exporter's module, the name there and the alias here, sorted with the other imports by module and then by name. The alias comes from the symbol's preferred spelling, and a fixed symbol keeps its name. Files may import in a circle, and whether the target can load that is up to you. An import that you spell out with `imported` is never linked, even if it names one of your modules.
+- **For a relative path,** give the `Language` a `format_imports_for(module, list)` in place of `format_imports`. It's also told the module that it's writing for.
+- **A `member`** may be declared in any scope of any file. It has the name that it's declared under, even where this file has an alias for it, and it imports nothing.
+- **A symbol that several files declare has one name,** as a variable of two shaders needs. Otherwise files don't compete for names. Each has its own globals, place for imports and numbering, and a section may be placed in several.
+- **If any file has a mistake,** the call fails with a `FileProblem`, which has the `module` and the `problem`, and returns no text. A reference to what no file exports is `out_of_scope`. Two files with one module name are `duplicate_module`, and needing to import what several files export is `ambiguous_import`.
+
 ## How names are chosen
 Two symbols compete for a name if one's scope is the other's or is inside it.
 1. Fixed names and globals are never changed.
 2. Each other symbol gets its preferred spelling if that's legal, unreserved and free. Outer scopes go first, then earlier declarations, and a scope's imports go last, sorted by module. A symbol that's declared in several scopes takes its turn in the first of them, so it may beat an outer rival in another.
 3. Those whose spelling was illegal get its legal form, if that's free, in the same order.
 4. The rest are numbered: `x_2`, `x_3` and so on, though a crowded file may skip some numbers. A numbered name is never one that any symbol in the file asked for. If `legalize` limits the length, the name is shortened to make room.
+
+With several files, each step goes through them in your order. A symbol that several declare takes its turn in the first, and needs a name that's free in each. If it's numbered, it avoids what was asked for in any of them. Rival imports from one of your modules go in the order that it declares them.
 
 No other names are invented. Once the numbered ones run out, `render` fails with `no_legal_name`, even if legal names remain. With a limit of two characters, that happens to the twelfth symbol in a scope that wants `ab`.
 
@@ -91,11 +119,17 @@ No other names are invented. Once the numbered ones run out, `render` fails with
 - Looking a name up from where it's referred to finds the symbol that you meant. A `member` isn't looked up. No generated name captures a name that raw text uses, and nothing captures a global.
 - A symbol is renamed only if its spelling is illegal, reserved, a global of the file, or the name of another symbol that's in scope along with it.
 - A section gives the same pieces as its contents would in its place, and the rules here are about those pieces. `fill` and `append` change only their own section, and `fill` fails, changing nothing, exactly when that's already filled.
-- If `indentation` is spaces or tabs, then apart from those that lines start with, the output is your text, each symbol's name and the imports' text, in order. The imports' text is what `format_imports` makes of exactly the imported symbols that are used, each once and with its name as the alias.
+- If `indentation` is spaces or tabs, then apart from those that lines start with, the output is your text, each symbol's name and the imports' text, in order. The imports' text is what your format makes of exactly the imported symbols that are used, each once and with its name as the alias.
 - If `indentation` is spaces or tabs, then from the first character of verbatim text up to the next line break outside verbatim text, the output is exactly your text, names and imports, with no indentation added.
-- Each of these is refused: an unfilled section or one inside itself, a reference that's out of scope or hidden by a fixed name, fixed names that clash, an illegal or reserved fixed name, a symbol that's declared where it's already in scope, a declared import, an undeclared `member`, `declare_outside` in no scope, and a second `imports()`. Any other refusal is `no_legal_name`, or `no_import_format` in a language with no `format_imports`.
+- Each of these is refused: an unfilled section or one inside itself, a reference that's out of scope or hidden by a fixed name, fixed names that clash, an illegal or reserved fixed name, a symbol that's declared where it's already in scope, a declared import, an undeclared `member`, `declare_outside` in no scope, and a second `imports()`. Any other refusal is `no_legal_name`, or `no_import_format` in a language with no format for imports.
 
-**Where the proofs stop.** They start from a fragment's pieces, and cover the calls that return, so they don't show that `render` ends or never panics. That each scope's two ends match is checked at run time. Your `Language` is trusted: whatever `legalize` returns counts as legal, unless it's empty, and `name_key` says which names are the same. As with any Stet library, the proofs are checked with the package's own uses, and `stet doc PROVE-MORE.library` says how to rely on them in yours.
+**Proved** of `render_all`, for any list of files. The claims are at the top of it, and their terms are in file_rules.stet too.
+- The rules above hold in each file, counting what it imports from the others as its imports, with two differences. A symbol may be renamed for a reason in another file that declares it too, and a `member` may be another file's symbol.
+- A symbol has one name in all the files that declare it.
+- A file imports from the others exactly the exports that it refers to or mentions, and doesn't declare. If `indentation` is spaces or tabs, the format is told the file's own module, and each such import has the exporter's module and the name that the symbol has there. Likewise a `member` of another file is written with the name that it's declared under.
+- Two files with one module name are refused, and so is needing to import what several files export. An error names a module that has a mistake, unless it's `no_legal_name`, or `no_import_format` in a language with no format for imports.
+
+**Where the proofs stop.** They start from a fragment's pieces, and cover the calls that return, so they don't show that rendering ends or never panics. That each scope's two ends match is checked at run time. Your `Language` is trusted: whatever `legalize` returns counts as legal, unless it's empty, and `name_key` says which names are the same. As with any Stet library, the proofs are checked with the package's own uses, and `stet doc PROVE-MORE.library` says how to rely on them in yours.
 
 **Only tested:**
 - That literals, `scope`, `declare` and the other calls make the right pieces, and that each new symbol and section is distinct. Only three have claims: `raw` keeps each of its names, and `imported_fixed` and `imported_module_fixed` make a fixed symbol with the module, name and alias that you gave.
@@ -103,5 +137,7 @@ No other names are invented. Once the numbered ones run out, `render` fails with
 - That `no_legal_name` is reported only when the numbered names have run out, and `no_import_format` only when an import is used.
 - Which of two rivals is renamed, and how it's numbered. So it's also only tested that a file with sections comes out byte for byte as it would without them.
 - The order of the imports, which `Problem` is reported, and `name_of`.
+- That adding a file changes no other's text unless they declare a symbol in common, and that a list of one file gives the same text as `render`.
+- Which module `no_legal_name` and `no_import_format` are reported for.
 
-Thousands of random programs, in four languages, are checked against a brute-force model (tests/rules.tests). It looks each name up, writes the whole expected file, and says which errors would be true. The programs use every kind of declaration, reference, import and section. Thousands of random layouts are checked against a model of each line's indentation (tests/layout.tests). Layout and each error also have example tests. test/large.stet builds and renders 100,000 functions, nested scopes, aliases and more, and test/crowds.stet renders 150 kinds of file in which thousands of symbols compete for names. Each takes about a second or less when optimized, and fails if it goes over a limit on time or memory.
+Thousands of random programs, in four languages, are checked against a brute-force model (tests/rules.tests). It looks each name up, writes the whole expected file, and says which errors would be true. The programs use every kind of declaration, reference, import and section. Thousands of random lists of files are checked against a model that links them, and takes the turns for names by brute force (tests/projects.tests). Thousands of random layouts are checked against a model of each line's indentation (tests/layout.tests). Layout and each error also have example tests. test/large.stet builds and renders 100,000 functions, nested scopes, aliases and more, test/crowds.stet renders 150 kinds of file in which thousands of symbols compete for names, and test/many_files.stet renders lists of up to 50,000 files. Each takes about a second or less when optimized, and fails if it goes over a limit on time or memory.

@@ -1,4 +1,4 @@
-// The mistakes that `render` is proved to refuse, in the terms of meaning.stet.
+// The mistakes that `render` and `render_all` are proved to refuse, in the terms of meaning.stet.
 
 part of emitter
 

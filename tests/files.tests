@@ -65,3 +65,15 @@ test "the error's message tells the module" {
   problem = FileProblem { module: "users", problem: :out_of_scope("x") }
   expect "{problem}" == "in module `users`: `x` is used outside any scope that declares it"
 }
+
+test "README.md's two files use each other" {
+  var out = Emitter("schemas")
+  user = out.symbol("User")
+  team = out.symbol("Team")
+  users = File { module: "users", fragment: "class {declare(user)}: team: '{team}'" }
+  teams = File { module: "teams", fragment: "class {declare(team)}: owner: '{user}'" }
+  expect texts_of(out, [users, teams]) == [
+    "from teams import Team as Team\nclass User: team: 'Team'",
+    "from users import User as User\nclass Team: owner: 'User'",
+  ]
+}
