@@ -55,6 +55,7 @@ spec fn are_all_spellings_kept(
   wholes: [List<Piece>],
   language: Language,
 ) -> Bool {
+  opaque
   outputs.size == wholes.size and every number, whole in wholes {
     every symbol, name in outputs[number].names {
       name == symbol.identity.spelling or any other, pieces in wholes {
@@ -67,6 +68,7 @@ spec fn are_all_spellings_kept(
 
 // A symbol has one name in all the files that declare it.
 spec fn have_one_name_each(outputs: [Output], wholes: [List<Piece>]) -> Bool {
+  opaque
   outputs.size == wholes.size and every i, a in wholes {
     every j, b in wholes {
       every symbol: Symbol {
@@ -82,6 +84,7 @@ spec fn have_one_name_each(outputs: [Output], wholes: [List<Piece>]) -> Bool {
 // the symbol, and exports it if it's imported, with the name that the symbol has there. By
 // `is_written_out`, that's what an import asks for, and what a member is written as.
 spec fn have_true_sources(outputs: [Output], files: [File], wholes: [List<Piece>]) -> Bool {
+  opaque
   outputs.size == wholes.size and files.size == wholes.size and every number, whole in wholes {
     (every symbol: Symbol {
       outputs[number].sources.has(symbol) == is_foreign(whole, wholes, symbol)
@@ -103,6 +106,7 @@ spec fn are_written_out(
   wholes: [List<Piece>],
   language: Language,
 ) -> Bool {
+  opaque
   outputs.size == wholes.size and files.size == wholes.size and every number, output in outputs {
     is_written_out(
       output.text,

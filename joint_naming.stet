@@ -29,6 +29,7 @@ fn choose_all_names(drafts: [Draft], language: Language) -> List<Map<Symbol, Tex
 }
 
 fn join_scopes(drafts: [Draft], language: Language) -> List<Scope> {
+  proved require every draft in drafts { draft.is_whole(language) }
   claim are_joined(result, drafts, drafts.size, language)
 
   var joined = List<Scope>()
@@ -45,6 +46,7 @@ fn join_scopes(drafts: [Draft], language: Language) -> List<Scope> {
 
 // The file's scopes go inside one that declares its globals, so that only this file avoids them.
 fn Draft.add_scopes(self, edit joined: List<Scope>, file: Int, language: Language) {
+  proved require @is_whole(language)
   claim joined.size == (old joined).size + 1 + @scopes.size
   claim every at, each in old joined { identical(joined[at], each) }
   claim @is_joined_at(joined, (old joined).size, file, language)
@@ -67,12 +69,24 @@ fn Draft.add_scopes(self, edit joined: List<Scope>, file: Int, language: Languag
 
 // Returns the globals as if raw text had declared them.
 fn Draft.global_symbols(self, language: Language) -> List<Symbol> {
+  proved require @is_whole(language)
   claim @lists_global_symbols(result, language)
 
-  @scopes
-    .flat_map(each => each.raw_references + each.global_references)
-    .filter(name => @globals.has(language.name_key(name)))
-    .map(name => Symbol.of(:raw_text(0), name, is_fixed: true))
+  var symbols = List<Symbol>()
+  for number, each in @scopes {
+    invariant @lists_globals_so_far(symbols, number, [], language)
+
+    used = each.raw_references + each.global_references
+    for done, name in used {
+      invariant @lists_globals_so_far(symbols, number, used[..done], language)
+
+      if @globals.has(language.name_key(name)) {
+        symbols.push(Symbol.of(:raw_text(0), name, is_fixed: true))
+      }
+    }
+  }
+
+  symbols
 }
 
 // Each file chooses its own alias for an import, so in the joined scopes that's a symbol apart.

@@ -3,6 +3,7 @@
 part of emitter
 
 spec fn has_mistake(pieces: [Piece], files: [List<Piece>], language: Language) -> Bool {
+  opaque
   has_section(pieces)
     or declares_an_import(pieces)
     or has_misplaced_piece(pieces)

@@ -107,6 +107,7 @@ spec fn is_spelling_unavailable(
   names: Map<Symbol, Text>,
   language: Language,
 ) -> Bool {
+  opaque
   spelling = symbol.identity.spelling
   not is_spelled_legally(symbol, language)
     or is_reserved(spelling, language)

@@ -4,6 +4,7 @@ part of emitter
 
 // Whether this is a true draft of the pieces, which have none of the mistakes that drafting finds.
 spec fn Draft.is_of(self, pieces: [Piece], files: [List<Piece>], language: Language) -> Bool {
+  opaque
   describes(@scopes, pieces, files)
     and @is_whole(language)
     and lists_imports(@used_imports, pieces, files)
@@ -76,15 +77,28 @@ proof fn all_keep_rules(
   claim every number, pieces in flat {
     keeps_naming_rules(pieces, flat, names[number], language)
   } by {
-    rules_are_kept(
-      pieces,
-      flat,
-      drafts[number].scopes,
-      drafts[number].globals,
-      names[number],
-      language,
-    )
+    draft_keeps_rules(drafts[number], pieces, flat, names[number], language)
   }
+}
+
+proof fn draft_keeps_rules(
+  draft: Draft,
+  pieces: [Piece],
+  files: [List<Piece>],
+  names: Map<Symbol, Text>,
+  language: Language,
+) {
+  require draft.is_of(pieces, files, language), draft.is_named_by(names, language)
+  claim keeps_naming_rules(pieces, files, names, language)
+  claim every symbol: Symbol {
+    if is_barred(symbol, names, draft.scopes, draft.globals, language) {
+      is_spelling_unavailable(pieces, files, symbol, names, language)
+    }
+  }
+
+  unfold draft.is_of(pieces, files, language)
+  unfold draft.is_named_by(names, language)
+  rules_are_kept(pieces, files, draft.scopes, draft.globals, names, language)
 }
 
 proof fn unknown_names_alike(
@@ -145,8 +159,7 @@ proof fn has_no_mistake(
   names: Map<Symbol, Text>,
   language: Language,
 ) {
-  require draft.is_of(pieces, files, language),
-    gives_good_names(names, draft.scopes, draft.globals, language)
+  require draft.is_of(pieces, files, language), draft.is_named_by(names, language)
   require not has_section(pieces), not has_unknown_name(pieces, files)
   claim not has_mistake(pieces, files, language)
 
@@ -207,6 +220,6 @@ proof fn outputs_keep_spellings(
     }
   } by {
     owns_alike(draft, flat[number], flat, language)
-    rules_are_kept(flat[number], flat, draft.scopes, draft.globals, names[number], language)
+    draft_keeps_rules(draft, flat[number], flat, names[number], language)
   }
 }

@@ -11,10 +11,26 @@ spec fn Draft.lists_global_symbols(self, symbols: [Symbol], language: Language) 
   (every symbol in symbols {
     symbol.identity.is_fixed and @globals.has(language.name_key(symbol.identity.spelling))
   })
-    and every each in @scopes {
-      every name in each.raw_references + each.global_references {
-        not @globals.has(language.name_key(name))
-          or any symbol in symbols { symbol.identity.spelling == name }
+    and every key in @globals {
+      any symbol in symbols { is_fixed_as(symbol, key, language) }
+    }
+}
+
+// The same for the globals that the first `count` scopes use, and those among `extra`.
+spec fn Draft.lists_globals_so_far(
+  self,
+  symbols: [Symbol],
+  count: Int,
+  extra: [Text],
+  language: Language,
+) -> Bool {
+  (every symbol in symbols {
+    symbol.identity.is_fixed and @globals.has(language.name_key(symbol.identity.spelling))
+  })
+    and every key in @globals {
+      if has_key(extra, key, language)
+          or any number in 0..count { uses_global(@scopes, number, key, language) } {
+        any symbol in symbols { is_fixed_as(symbol, key, language) }
       }
     }
 }
@@ -104,12 +120,14 @@ spec fn Draft.owns(self, symbol: Symbol) -> Bool {
   symbol.identity.origin is :made(_) and is_listed(@scopes, symbol) and not @borrowed.has(symbol)
 }
 
+spec fn Draft.is_named_by(self, names: Map<Symbol, Text>, language: Language) -> Bool {
+  opaque
+  gives_good_names(names, @scopes, @globals, language) and shadows_nothing(names, @scopes, language)
+}
+
 spec fn are_well_named(drafts: [Draft], names: [Map<Symbol, Text>], language: Language) -> Bool {
   names.size == drafts.size
-    and (every file, draft in drafts {
-      gives_good_names(names[file], draft.scopes, draft.globals, language)
-        and shadows_nothing(names[file], draft.scopes, language)
-    })
+    and (every file, draft in drafts { draft.is_named_by(names[file], language) })
     and every i, a in drafts {
       every j, b in drafts {
         every symbol: Symbol {
@@ -137,15 +155,18 @@ proof fn joined_names_are_good(
   prove every file, draft in drafts {
     every start in 0..joined.size {
       if draft.is_joined_at(joined, start, file, language) {
-        gives_good_names(names[file], draft.scopes, draft.globals, language)
-          and shadows_nothing(names[file], draft.scopes, language)
+        draft.is_named_by(names[file], language)
       }
     }
   } by {
     file_names_are_good(draft, file, joined, start, chosen, names[file], language)
   }
 
-  unfold are_joined(joined, drafts, drafts.size, language)
+  prove every file, draft in drafts { draft.is_named_by(names[file], language) } by {
+    prove any start in 0..joined.size { draft.is_joined_at(joined, start, file, language) } by {
+      unfold are_joined(joined, drafts, drafts.size, language)
+    }
+  }
 }
 
 proof fn file_names_are_good(
@@ -157,19 +178,21 @@ proof fn file_names_are_good(
   names: Map<Symbol, Text>,
   language: Language,
 ) {
-  require draft.is_whole(language), draft.is_joined_at(joined, start, file, language)
+  require are_nested(draft.scopes), draft.is_joined_at(joined, start, file, language)
   require gives_good_names(chosen, joined, Set(), language),
     shadows_nothing(chosen, joined, language)
   require draft.takes_names(names, chosen, file)
-  claim gives_good_names(names, draft.scopes, draft.globals, language) by {
+  claim draft.is_named_by(names, language)
+
+  prove gives_good_names(names, draft.scopes, draft.globals, language) by {
     prove every symbol, name in names {
-      if not symbol.identity.is_fixed { not draft.globals.has(language.name_key(name)) }
+      if not symbol.identity.is_fixed { draft.leaves_free(name, language) }
     } by {
       global_is_avoided(draft, file, joined, start, chosen, symbol, name, language)
     }
   }
 
-  claim shadows_nothing(names, draft.scopes, language) by {
+  prove shadows_nothing(names, draft.scopes, language) by {
     prove every a: Symbol {
       every b: Symbol {
         every scope: Int {
@@ -219,31 +242,61 @@ proof fn global_is_avoided(
   name: Text,
   language: Language,
 ) {
-  require draft.is_whole(language), draft.is_joined_at(joined, start, file, language)
+  require are_nested(draft.scopes), draft.is_joined_at(joined, start, file, language)
   require gives_good_names(chosen, joined, Set(), language),
     shadows_nothing(chosen, joined, language)
   require is_listed(draft.scopes, symbol), not symbol.identity.is_fixed
   require chosen.get(draft.stand_in(symbol, file)) == name
-
-  spec key = language.name_key(name)
-  claim not draft.globals.has(key)
+  claim draft.leaves_free(name, language)
 
   unfold draft.is_joined_at(joined, start, file, language)
-  outside = joined[start].declared
-  if draft.globals.has(key) {
-    prove any each in outside { is_fixed_as(each, key, language) } by {
-      unfold draft.lists_global_symbols(outside, language)
-    }
-
-    if outside.first_where(each => is_fixed_as(each, key, language)) is some(rival)
-        and draft.scopes.find_where(each => each.declared.has(symbol)) is some(scope) {
-      prove reaches(draft.scopes, symbol, scope, scope)
-      is_seen_when_joined(draft, file, joined, start, scope, symbol, language)
-      prove reaches(joined, rival, start, start + 1 + scope)
-      prove is_listed(joined, rival)
-        and are_seen_together(joined, draft.stand_in(symbol, file), rival)
-    }
+  own = draft.stand_in(symbol, file)
+  if draft.scopes.find_where(each => each.declared.has(symbol)) is some(scope) {
+    prove reaches(draft.scopes, symbol, scope, scope)
+    is_seen_when_joined(draft, file, joined, start, scope, symbol, language)
+    outer_names_are_avoided(joined, chosen, start, start + 1 + scope, own, name, language)
+    globals_are_all_listed(draft, joined[start].declared, name, language)
   }
+}
+
+proof fn outer_names_are_avoided(
+  joined: [Scope],
+  chosen: Map<Symbol, Text>,
+  outer: Int,
+  scope: Int,
+  symbol: Symbol,
+  name: Text,
+  language: Language,
+) {
+  require gives_good_names(chosen, joined, Set(), language),
+    shadows_nothing(chosen, joined, language)
+  require encloses(joined, outer, scope), sees(joined, scope, symbol)
+  require not symbol.identity.is_fixed, chosen.get(symbol) == name
+  claim differs_from_fixed(name, joined[outer].declared, language)
+
+  prove every rival in joined[outer].declared {
+    is_listed(joined, rival)
+      and reaches(joined, rival, outer, scope)
+      and are_seen_together(joined, symbol, rival)
+  }
+}
+
+spec fn differs_from_fixed(name: Str, symbols: [Symbol], language: Language) -> Bool {
+  opaque
+  every rival in symbols {
+    not rival.identity.is_fixed or not is_same_name(name, rival.identity.spelling, language)
+  }
+}
+
+spec fn Draft.leaves_free(self, name: Str, language: Language) -> Bool {
+  opaque
+  not @globals.has(language.name_key(name))
+}
+
+proof fn globals_are_all_listed(draft: Draft, outside: [Symbol], name: Text, language: Language) {
+  require draft.lists_global_symbols(outside, language)
+  require differs_from_fixed(name, outside, language)
+  claim draft.leaves_free(name, language)
 }
 
 spec fn keep_spellings(drafts: [Draft], names: [Map<Symbol, Text>], language: Language) -> Bool {
@@ -261,6 +314,7 @@ spec fn is_barred_somewhere(
   names: [Map<Symbol, Text>],
   language: Language,
 ) -> Bool {
+  opaque
   0 <= file < drafts.size and names.size == drafts.size and any other, draft in drafts {
     (other == file or (drafts[file].owns(symbol) and draft.owns(symbol)))
       and is_barred(symbol, names[other], draft.scopes, draft.globals, language)

@@ -120,9 +120,12 @@ proof fn scope_is_sound(
     conflicts_alike(scopes, pieces, files, at, language)
   }
 
-  prove has_sound_declarations(scopes, number, language) by {
+  prove any at in 0..=pieces.size { nearest_scope(pieces, at) == number } by {
+    unfold describes(scopes, pieces, files)
     unfold has_true_spans(scopes, pieces)
   }
+
+  prove has_sound_declarations(scopes, number, language)
 
   prove every at, piece in pieces {
     if nearest_scope(pieces, at) == number and piece is :reference(symbol) {
@@ -141,6 +144,7 @@ proof fn scope_is_sound(
   }
 
   prove has_sound_references(scopes, number, language) by {
+    unfold describes(scopes, pieces, files)
     unfold lists_only_references(scopes, pieces)
   }
 }

@@ -179,6 +179,7 @@ spec fn is_barred(
   globals: Set<Text>,
   language: Language,
 ) -> Bool {
+  opaque
   key = language.name_key(symbol.identity.spelling)
   not is_spelled_legally(symbol, language)
     or is_reserved(symbol.identity.spelling, language)
