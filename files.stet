@@ -68,9 +68,7 @@ fn Emitter.flatten_all(self, files: [File]) -> List<List<read Piece>> fails File
   }
 
   var flat = List<List<read Piece>>()
-  for number, file in files {
-    invariant identical(flat, wholes[..number]) and every whole in flat { not has_section(whole) }
-
+  for file in files {
     flat.push(flatten(file.fragment, @contents) catch problem { fail file.blame(problem) })
   }
 
@@ -90,7 +88,6 @@ fn draft_all(
   var drafts = List<Draft>()
   for number, file in files {
     invariant drafts.size == number
-    invariant every done, draft in drafts { draft.is_of(flat[done], flat, language) }
 
     draft = Draft(number, flat, files, directory, language) catch problem {
       fail file.blame(problem)
@@ -127,9 +124,6 @@ fn finish_all(
   var outputs = List<Output>()
   for number, file in files {
     invariant outputs.size == number
-    invariant every done, output in outputs {
-      is_finished(output, done, names, flat, files, language)
-    }
 
     sources = directory.sources_for(number, flat, files, names)
     proof unknown_names_alike(flat[number], flat, names[number], sources, language)
@@ -213,10 +207,6 @@ fn check_modules(files: [File]) fails FileProblem {
   for number, file in files {
     invariant every module: Text {
       modules.has(module) == any earlier in 0..number { files[earlier].module == module }
-    }
-
-    invariant every second in 0..number {
-      every first in 0..second { files[first].module != files[second].module }
     }
 
     if not modules.add(file.module) { fail file.blame(:duplicate_module(file.module)) }

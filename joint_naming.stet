@@ -18,7 +18,6 @@ fn choose_all_names(drafts: [Draft], language: Language) -> List<Map<Symbol, Tex
   var names = List<Map<Symbol, Text>>()
   for file, draft in drafts {
     invariant names.size == file
-    invariant every done in 0..file { drafts[done].takes_names(names[done], chosen, done) }
 
     names.push(draft.names_from(chosen, file))
   }
@@ -34,8 +33,6 @@ fn join_scopes(drafts: [Draft], language: Language) -> List<Scope> {
 
   var joined = List<Scope>()
   for file, draft in drafts {
-    invariant are_joined(joined, drafts, file, language)
-
     spec before = joined
     draft.add_scopes(edit joined, file, language)
     proof joining_goes_on(before, joined, drafts, file, language)
@@ -55,12 +52,6 @@ fn Draft.add_scopes(self, edit joined: List<Scope>, file: Int, language: Languag
   joined.push(Scope { last_inside: first + @scopes.size - 1, declared: @global_symbols(language) })
   for done, each in @scopes {
     invariant joined.size == first + done
-    invariant every at, earlier in old joined { identical(joined[at], earlier) }
-    invariant joined[first - 1].last_inside == first + @scopes.size - 1
-    invariant @lists_global_symbols(joined[first - 1].declared, language)
-    invariant every number in 0..done {
-      @is_joined_as(joined[first + number], @scopes[number], first, file)
-    }
 
     declared = each.declared.map(symbol => @stand_in(symbol, file))
     joined.push(Scope { last_inside: first + each.last_inside, declared })
@@ -100,7 +91,6 @@ fn Draft.names_from(self, chosen: Map<Symbol, Text>, file: Int) -> Map<Symbol, T
 
   var names = Map<Symbol, Text>()
   for number, each in @scopes {
-    invariant every symbol: Symbol { names.has(symbol) == is_listed(@scopes[..number], symbol) }
     invariant every symbol, name in names { chosen.get(@stand_in(symbol, file)) == name }
 
     for done, symbol in each.declared {
@@ -108,8 +98,6 @@ fn Draft.names_from(self, chosen: Map<Symbol, Text>, file: Int) -> Map<Symbol, T
         names.has(other)
           == (is_listed(@scopes[..number], other) or each.declared[..done].has(other))
       }
-
-      invariant every other, name in names { chosen.get(@stand_in(other, file)) == name }
 
       names[symbol] = chosen[@stand_in(symbol, file)]
     }

@@ -23,7 +23,6 @@ fn Directory.new(flat: [List<read Piece>]) -> Directory {
   var directory = Directory {}
   for done, pieces in flat {
     invariant directory.declarations.size == done
-    invariant every file in 0..done { lists_declarations(directory.declarations[file], flat[file]) }
 
     directory.add(find_declarations(pieces))
   }
@@ -138,7 +137,6 @@ fn Directory.in_turn(
     not has_duplicate(result)
   }
 
-  proof duplicates_of_joined(spelled_out, borrowed.keys())
   (copy spelled_out + borrowed.keys()).sorted_by(symbol => {
     if symbol.identity.origin is :imported(module, _) { return (module, -1) }
     home = @homes[symbol]

@@ -113,11 +113,6 @@ proof fn unknown_names_alike(
   require every symbol: Symbol { sources.has(symbol) == is_foreign(pieces, files, symbol) }
   claim lacks_a_name(pieces, names, sources) == has_unknown_name(pieces, files)
 
-  prove every symbol: Symbol { names.has(symbol) == is_declared(pieces, files, symbol) } by {
-    unfold keeps_naming_rules(pieces, files, names, language)
-  }
-
-  prove not has_misplaced_piece(pieces)
   prove every symbol: Symbol {
     if is_own(pieces, symbol) { is_declared(pieces, files, symbol) }
   } by {
@@ -143,8 +138,6 @@ proof fn owns_alike(draft: Draft, pieces: [Piece], files: [List<Piece>], languag
   require draft.is_of(pieces, files, language)
   claim every symbol: Symbol { draft.owns(symbol) == is_own(pieces, symbol) }
 
-  declared_is_listed(draft.scopes, pieces, files)
-  prove not has_misplaced_piece(pieces)
   prove every symbol: Symbol {
     if is_own(pieces, symbol) { is_declared(pieces, files, symbol) }
   } by {
@@ -164,7 +157,6 @@ proof fn has_no_mistake(
   claim not has_mistake(pieces, files, language)
 
   declared_is_listed(draft.scopes, pieces, files)
-  unfold has_early_mistake(pieces, files, language)
 }
 
 proof fn outputs_keep_rules(

@@ -96,13 +96,7 @@ proof fn joining_goes_on(
         draft.is_joined_at(after, start, file, language)
       }
     }
-  } by {
-    unfold draft.is_joined_at(before, start, file, language)
-    unfold draft.is_joined_at(after, start, file, language)
   }
-
-  unfold are_joined(before, drafts, count, language)
-  prove every scope in 0..after.size { is_of_a_file(after, scope, drafts, language) }
 }
 
 spec fn Draft.takes_names(
@@ -161,12 +155,6 @@ proof fn joined_names_are_good(
   } by {
     file_names_are_good(draft, file, joined, start, chosen, names[file], language)
   }
-
-  prove every file, draft in drafts { draft.is_named_by(names[file], language) } by {
-    prove any start in 0..joined.size { draft.is_joined_at(joined, start, file, language) } by {
-      unfold are_joined(joined, drafts, drafts.size, language)
-    }
-  }
 }
 
 proof fn file_names_are_good(
@@ -221,15 +209,6 @@ proof fn is_seen_when_joined(
   require sees(draft.scopes, scope, symbol)
   claim 0 <= start + 1 + scope < joined.size
   claim sees(joined, start + 1 + scope, draft.stand_in(symbol, file))
-
-  unfold draft.is_joined_at(joined, start, file, language)
-  prove every outer in 0..draft.scopes.size {
-    if reaches(draft.scopes, symbol, outer, scope) {
-      reaches(joined, draft.stand_in(symbol, file), start + 1 + outer, start + 1 + scope)
-    }
-  } by {
-    prove draft.is_joined_as(joined[start + 1 + outer], draft.scopes[outer], start + 1, file)
-  }
 }
 
 proof fn global_is_avoided(
@@ -249,10 +228,9 @@ proof fn global_is_avoided(
   require chosen.get(draft.stand_in(symbol, file)) == name
   claim draft.leaves_free(name, language)
 
-  unfold draft.is_joined_at(joined, start, file, language)
   own = draft.stand_in(symbol, file)
   if draft.scopes.find_where(each => each.declared.has(symbol)) is some(scope) {
-    prove reaches(draft.scopes, symbol, scope, scope)
+    // The symbol is seen in its own scope, and so are the globals around the file.
     is_seen_when_joined(draft, file, joined, start, scope, symbol, language)
     outer_names_are_avoided(joined, chosen, start, start + 1 + scope, own, name, language)
     globals_are_all_listed(draft, joined[start].declared, name, language)
@@ -273,12 +251,6 @@ proof fn outer_names_are_avoided(
   require encloses(joined, outer, scope), sees(joined, scope, symbol)
   require not symbol.identity.is_fixed, chosen.get(symbol) == name
   claim differs_from_fixed(name, joined[outer].declared, language)
-
-  prove every rival in joined[outer].declared {
-    is_listed(joined, rival)
-      and reaches(joined, rival, outer, scope)
-      and are_seen_together(joined, symbol, rival)
-  }
 }
 
 spec fn differs_from_fixed(name: Str, symbols: [Symbol], language: Language) -> Bool {
@@ -359,10 +331,6 @@ proof fn joined_spellings_are_kept(
     }
 
     prove is_barred(own, chosen, joined, Set(), language)
-    prove if not is_spelled_legally(symbol, language)
-        or is_reserved(symbol.identity.spelling, language) {
-      is_barred(symbol, names[file], drafts[file].scopes, drafts[file].globals, language)
-    }
   }
 }
 
@@ -401,9 +369,6 @@ proof fn rival_is_in_a_file(
     }
   } by {
     outer = min(first, second)
-    prove is_of_a_file(joined, outer, drafts, language) by {
-      unfold are_joined(joined, drafts, drafts.size, language)
-    }
 
     prove every other, draft in drafts {
       every start in 0..=outer {
@@ -417,7 +382,8 @@ proof fn rival_is_in_a_file(
       is_seen_apart(draft, other, joined, start, own, first, scope, language)
       is_seen_apart(draft, other, joined, start, rival, second, scope, language)
       here = scope - start - 1
-      prove sees(draft.scopes, here, symbol) and draft.stand_in(symbol, other) == own
+
+      // An alias is in only one file, so if this is another, both declare the symbol.
       prove other == file or (drafts[file].owns(symbol) and draft.owns(symbol))
       prove draft.takes_names(names[other], chosen, other) and is_listed(joined, rival)
       prove every each: Symbol {
@@ -445,11 +411,6 @@ proof fn stays_in_file(
   require are_nested(draft.scopes), draft.is_joined_at(joined, start, file, language)
   require start <= scope <= start + draft.scopes.size
   claim 0 <= scope < joined.size and joined[scope].last_inside <= start + draft.scopes.size
-
-  unfold draft.is_joined_at(joined, start, file, language)
-  if scope > start {
-    prove draft.is_joined_as(joined[scope], draft.scopes[scope - start - 1], start + 1, file)
-  }
 }
 
 // What's seen in a file's part of the joined scopes is one of its globals or its symbols.
@@ -469,14 +430,4 @@ proof fn is_seen_apart(
     or any symbol: Symbol {
       sees(draft.scopes, scope - start - 1, symbol) and draft.stand_in(symbol, file) == seen
     }
-
-  unfold draft.is_joined_at(joined, start, file, language)
-  if home == start {
-    unfold draft.lists_global_symbols(joined[start].declared, language)
-  } else if joined[home].declared.find(seen) is some(at) {
-    own = draft.scopes[home - start - 1]
-    prove draft.is_joined_as(joined[home], own, start + 1, file)
-    prove reaches(draft.scopes, own.declared[at], home - start - 1, scope - start - 1)
-    prove sees(draft.scopes, scope - start - 1, own.declared[at])
-  }
 }

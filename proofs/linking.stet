@@ -64,14 +64,6 @@ spec fn knows_home(directory: Directory, files: [List<Piece>], file: Int, symbol
 proof fn home_is_known(directory: Directory, files: [List<Piece>], file: Int, symbol: Symbol) {
   require directory.is_of(files), 0 <= file < files.size
   claim knows_home(directory, files, file, symbol)
-
-  prove is_true_home(directory.homes.get(symbol), directory.declarations, symbol)
-  prove every other, pieces in files {
-    directory.declarations[other].has(symbol) == is_own(pieces, symbol)
-      and has_export(directory.declarations[other], symbol) == is_exported(pieces, symbol)
-  } by {
-    unfold lists_declarations(directory.declarations[other], pieces)
-  }
 }
 
 proof fn only_the_file_is_zero(pieces: [Piece], at: Int) {

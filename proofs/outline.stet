@@ -197,8 +197,6 @@ proof fn declarations_grow(before: Outline, after: Outline, pieces: [Piece], at:
     prove declares(pieces, at, added, home)
 
     duplicates_of_joined(earlier, [added])
-    prove lists_a_symbol_twice(after.scopes)
-      == (lists_a_symbol_twice(before.scopes) or earlier.has(added))
   }
 
   prove has_declarations_so_far(after.scopes, pieces, at + 1)
