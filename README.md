@@ -126,10 +126,10 @@ No other names are invented. Once the numbered ones run out, `render` fails with
 **Proved** of `render_all`, for any list of files. The claims are at the top of it, and their terms are in file_rules.stet too.
 - The rules above hold in each file, counting what it imports from the others as its imports, with two differences. A symbol may be renamed for a reason in another file that declares it too, and a `member` may be another file's symbol.
 - A symbol has one name in all the files that declare it.
-- A file imports from the others exactly the exports that it refers to or mentions, and doesn't declare. If `indentation` is spaces or tabs, the format is told the file's own module, and each such import has the exporter's module and the name that the symbol has there. Likewise a `member` of another file is written with the name that it's declared under.
+- If `indentation` is spaces or tabs, a file imports from the others exactly the exports that it refers to or mentions and doesn't declare. Each such import has the exporter's module and the name that the symbol has there, and `format_imports_for` is told the file's own module. A `member` from another file is written with the name that it's declared under.
 - Two files with one module name are refused, and so is needing to import what several files export. An error names a module that has a mistake, unless it's `no_legal_name`, or `no_import_format` in a language with no format for imports.
 
-**Where the proofs stop.** They start from a fragment's pieces, and cover the calls that return, so they don't show that rendering ends or never panics. That each scope's two ends match is checked at run time. Your `Language` is trusted: whatever `legalize` returns counts as legal, unless it's empty, and `name_key` says which names are the same. As with any Stet library, the proofs are checked with the package's own uses, and `stet doc PROVE-MORE.library` says how to rely on them in yours.
+**Where the proofs stop.** They start from a fragment's pieces, and cover the calls that return, so they don't show that rendering ends or never panics. That each scope's two ends match is checked at run time, and so is that another file's symbol has been given a name. Your `Language` is trusted: whatever `legalize` returns counts as legal, unless it's empty, and `name_key` says which names are the same. As with any Stet library, the proofs are checked with the package's own uses, and `stet doc PROVE-MORE.library` says how to rely on them in yours.
 
 **Only tested:**
 - That literals, `scope`, `declare` and the other calls make the right pieces, and that each new symbol and section is distinct. Only three have claims: `raw` keeps each of its names, and `imported_fixed` and `imported_module_fixed` make a fixed symbol with the module, name and alias that you gave.
