@@ -1,8 +1,8 @@
 # Notes
 
 ## Open questions about the spec
-1. Which goes first when an import that I spelled out and an import between my files are rivals, and both name the same module? For now mine does, so it keeps the alias that it would have had alone.
-2. If several files have mistakes, should the error be about the first of them in my order? For now it may be about any of them.
+1. Is an unfilled section an error if it's in a fallback that isn't written? For now it is, and so is a section inside itself, since rule 6 outranks rule 15.
+2. What if a body is blank apart from `imports()`, and only its fallback gives the imports something to write? Rules 5, 14 and 15 can't all hold then. For now the imports are judged without the fallbacks that depend on them. So they count as blank for every body around them, and both the fallback and its import are written.
 
 ## Rules that must always hold
 1. Each symbol has one name everywhere it appears in a file, and that name is legal and not reserved. The exception is a `member` that another file declares, which has the name that it's declared under.
@@ -18,6 +18,8 @@
 11. A symbol has one name in all the files that declare it.
 12. Adding a file changes no other file's text, unless it declares a symbol that another file declares too.
 13. If any file has a mistake, I get an error that tells me its module, and no text for any file.
+14. A blank body gets its fallback.
+15. A body that isn't blank comes out just as it would by itself.
 
 ## Other rules
 - A global that's used anywhere in a file keeps every generated name in that file from having its spelling.
@@ -36,7 +38,7 @@
 - `ignoring_case` knows only ASCII, so `É` and `é` are two names unless the caller passes a `name_key` of their own.
 - Numbering invents no other names once the numbered ones run out. That's an error even if legal names remain.
 - Each render chooses its names afresh, so a symbol may have different names in two files that aren't rendered together.
-- An import that I spell out, and an import between my files, are two imports even if they ask for the same name. Mine is listed first.
+- An import that I spell out, and an import between my files, are two imports even if they ask for the same name. Mine is listed first. If they're rivals and name the same module, mine chooses its alias first.
 - A file may import a symbol that one file exports and others declare only in inner scopes.
 - An illegal or reserved fixed name is the mistake of the first file that declares it, and not of one that imports it from there. So is a symbol that no legal name is left for, unless it's the alias that has none.
 - A number that a symbol of several files passes over for another file's sake stays free for this file's other symbols.
@@ -45,3 +47,6 @@
 - A module name may be any text, even an empty one, and two are the same only if they're spelled exactly alike.
 - A literal's margin that starts the line after verbatim text's line break counts as spaces that I wrote. It stays even if the rest of that line is empty, and the later lines of its interpolation still get it.
 - An empty line is never indented, and no line break is added at the end of the output.
+- The language's `indentation` never keeps a body from being blank, whatever it's made of. A symbol's name always does, even if it's all spaces.
+- If a file has imports, a fallback that depends on them is written only after a render without it shows that the format makes them blank. A mistake in that render is an error, so nothing else may need that fallback's declarations.
+- A reference to a symbol that such a fallback declares doesn't count as having an import, even if another file exports that symbol too.

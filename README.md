@@ -99,7 +99,7 @@ class Team: owner: 'User'
 - **For a relative path,** give the `Language` a `format_imports_for(module, list)` in place of `format_imports`. It's also told the module that it's writing for.
 - **A `member`** may be declared in any scope of any file. It has the name that it's declared under, even where this file has an alias for it, and it imports nothing.
 - **A symbol that several files declare has one name,** as a variable of two shaders needs. Otherwise files don't compete for names. Each has its own globals, place for imports and numbering, and a section may be placed in several.
-- **If any file has a mistake,** the call fails with a `FileProblem`, which has the `module` and the `problem`, and returns no text. A reference to what no file exports is `out_of_scope`. Two files with one module name are `duplicate_module`, and needing to import what several files export is `ambiguous_import`.
+- **If any file has a mistake,** the call fails with a `FileProblem`, which has the `module` and the `problem`, and returns no text. If several files have mistakes, the error may be about any of them. A reference to what no file exports is `out_of_scope`. Two files with one module name are `duplicate_module`, and needing to import what several files export is `ambiguous_import`.
 
 ## How names are chosen
 Two symbols compete for a name if one's scope is the other's or is inside it.
