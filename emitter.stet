@@ -6,6 +6,7 @@ pub module
 part fragments
 part literals
 part sections
+part fallbacks
 part symbols
 part raw_text
 part imports
@@ -80,7 +81,7 @@ pub fn Emitter.render(self, file: Fragment, language: Language) -> Output fails 
     is_written_out(result.text, whole, [], result.names, Map(), "", language)
   }
 
-  pieces = flatten(file, @contents)
+  pieces = choose_fallbacks(flatten(file, @contents))
   used_imports = gather_imports(pieces)
   scopes = find_scopes(pieces, proof_only([]), used_imports)
   proof mistakes_alike(scopes, pieces, [], language)
@@ -156,6 +157,7 @@ fn write(
       :begin_scope | :end_scope | :declaration(_) | :outer_declaration(_) | :reference(_) => {}
       :raw_declaration(_) | :raw_reference(_) | :global_reference(_) => {}
       :nested(_) | :section(_) => panic("the pieces have been flattened")
+      :begin_fallback | :begin_body | :end_body => panic("the fallbacks have been chosen")
     }
 
     proof if is_blank(language.indentation) {

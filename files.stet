@@ -36,7 +36,7 @@ pub fn Emitter.render_all(self, files: [File], language: Language) -> List<Outpu
   }
 
   check_modules(files)
-  flat = @flatten_all(files)
+  flat = @flatten_all(files).map(pieces => choose_fallbacks(pieces))
   prove identical(flat, wholes)
   directory = Directory(flat)
   drafts = draft_all(flat, files, directory, language)

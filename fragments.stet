@@ -24,6 +24,9 @@ type Piece =
   | raw_reference(Text)
   | global_reference(Text)
   | imports
+  | begin_fallback  // A fallback ends where its body begins.
+  | begin_body
+  | end_body
   | section(Section)
   | nested(Fragment)
 

@@ -1,0 +1,40 @@
+// Fallbacks, which are written only where a body comes out blank.
+
+part of emitter
+
+// Writes `body`, with `fallback` before it if it writes nothing but spaces, tabs, carriage returns
+// and line breaks. It makes no scope. A fallback that isn't written declares and imports nothing.
+pub fn or_else(take body: Fragment, take fallback: Fragment) -> Fragment {
+  Fragment.of([:begin_fallback, :nested(fallback), :begin_body, :nested(body), :end_body])
+}
+
+// Returns the pieces that are written, which leaves out the fallback of each body that isn't blank.
+// It reads backward, so that it has seen a body by the time it gets to that body's fallback.
+fn choose_fallbacks(pieces: [read Piece]) -> List<read Piece> {
+  var kept = List<read Piece>()
+  var blank_bodies: Size = 0  // Those around this piece that are blank so far. They're innermost.
+  var dropped_fallbacks: Size = 0  // Those around this piece that are being left out.
+  for piece in reverse pieces {
+    match piece {
+      :end_body => if dropped_fallbacks == 0 { blank_bodies += 1 }
+      :begin_body => if blank_bodies > 0 { blank_bodies -= 1 } else { dropped_fallbacks += 1 }
+      :begin_fallback => if dropped_fallbacks > 0 { dropped_fallbacks -= 1 }
+      else => if dropped_fallbacks == 0 {
+        if blank_bodies > 0 and not piece.is_blank() { blank_bodies = 0 }
+        kept.push(piece)
+      }
+    }
+  }
+
+  kept.reverse()
+  kept
+}
+
+fn Piece.is_blank(self) -> Bool {
+  match self {
+    :text(content) | :verbatim(content) =>
+      content.bytes.all(byte => byte is ' ' | '\t' | '\r' | '\n')
+    :name(_) | :member(_) | :imports => false
+    else => true
+  }
+}
