@@ -1,7 +1,7 @@
 // Checks the indentation of every line of random layouts. The model first splits the text into
 // lines, and then has each indent and margin shift the lines that start inside it.
 
-import emitter { Emitter, Fragment, code, declare, indent, scope, text, verbatim }
+import emitter { Emitter, Fragment, code, declare, indent, or_else, scope, text, verbatim }
 import random
 import ./helpers { text_of }
 
@@ -12,18 +12,23 @@ type Part =
   | indented(List<Part>)
   | in_margin(List<Part>)
   | in_section(List<Part>)
+  | with_fallback(body: List<Part>, fallback: List<Part>)
 
-const snippets: List<Text> = ["", "a", " a", "\n", "a\n", "\na", "a\n\n b", "a\r\n", "\r\n", "a\r"]
+const snippets: List<Text> = [
+  "", "a", " a", "\n", "a\n", "\na", "a\n\n b", "a\r\n", "\r\n", "a\r", " \t",
+]
 
 fn random_parts(edit rng: random.Rng, depth: Int) -> List<Part> {
   var parts = List<Part>()
   for _ in 0..rng.below(5) {
-    parts.push(match rng.below(if depth < 4 { 12 } else { 7 }) {
+    parts.push(match rng.below(if depth < 4 { 14 } else { 7 }) {
       0..=2 => :plain_text(snippets[rng.below(snippets.size)])
       3..=5 => :verbatim_text(snippets[rng.below(snippets.size)])
       6 => :name
       7..=8 => :indented(random_parts(edit rng, depth + 1))
       9..=10 => :in_margin(random_parts(edit rng, depth + 1))
+      11..=12 =>
+        :with_fallback(random_parts(edit rng, depth + 1), random_parts(edit rng, depth + 1))
       else => :in_section(random_parts(edit rng, depth + 1))
     })
   }
@@ -46,6 +51,8 @@ fn fragment_of(parts: [Part], edit out: Emitter) -> Fragment {
         out.fill(section, content)
         code("{section}")
       }
+      :with_fallback(body, fallback) =>
+        or_else(fragment_of(body, edit out), fragment_of(fallback, edit out))
     })
   }
 
@@ -84,8 +91,18 @@ fn lay_out(parts: [Part], edit page: List<Line>) {
         shift(edit page, current + 1, " ")
       }
       :in_section(inner) => lay_out(inner, edit page)
+      :with_fallback(body, fallback) => {
+        if comes_out_blank(body) { lay_out(fallback, edit page) }
+        lay_out(body, edit page)
+      }
     }
   }
+}
+
+fn comes_out_blank(parts: [Part]) -> Bool {
+  var page: List<Line> = [Line { follows_verbatim: false }]
+  lay_out(parts, edit page)
+  page.all(line => line.content.is_blank())
 }
 
 fn add_content(edit page: List<Line>, content: Str, is_verbatim: Bool) {

@@ -3,7 +3,7 @@
 import emitter {
   Emitter, Fragment, Section, Symbol, code, declare, declare_outside, global, imported,
   imported_fixed, imported_module, imported_module_fixed, imports, indent, join, member, mention,
-  raw, scope,
+  or_else, raw, scope,
 }
 import random
 
@@ -141,13 +141,41 @@ fn Builder.record(edit self, part: Part, path: [Int]) {
 fn Builder.sequence(edit self, parts: [Part]) -> (Fragment, Fragment) {
   var in_place = Fragment(), deferred = List<Fragment>()
   for part in parts {
-    (direct, indirect) = @fragments(part)
+    (direct, indirect) = @with_fallbacks(part)
     in_place.add(direct)
     deferred.push(if @rng.below(2) == 0 { indirect } else { @defer([indirect]) })
   }
 
   is_section = not deferred.is_empty() and @rng.below(3) == 0
   (in_place, if is_section { @defer(deferred) } else { join(deferred, "") })
+}
+
+// Some parts are the fallback of an empty body, and some lines have a fallback that isn't written.
+fn Builder.with_fallbacks(edit self, part: Part) -> (Fragment, Fragment) {
+  (direct, indirect) = @fragments(part)
+  match @rng.below(8) {
+    0 => (or_else("", direct), or_else(@defer([Fragment()]), indirect))
+    1 if part is :line(_) => {
+      fallback = @any_word()
+      (or_else(direct, fallback), or_else(@defer([indirect]), @defer([fallback])))
+    }
+    else => (direct, indirect)
+  }
+}
+
+// If this were written, it would often be a mistake, or change a name or the imports.
+fn Builder.any_word(edit self) -> Fragment {
+  count = @program.things.size
+  action: Action = match @rng.below(6) {
+    0 if count > 0 => :declares(@rng.below(count))
+    1 if count > 0 => :refers(@rng.below(count))
+    2 => :uses_global(@pick(fixed_spellings))
+    3 => :raw_text(@raw_names(), @raw_names())
+    4 => :places_imports
+    else => return "{imported("unused", "x")}"
+  }
+
+  @word(action)
 }
 
 fn Builder.fragments(edit self, part: Part) -> (Fragment, Fragment) {
