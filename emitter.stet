@@ -55,6 +55,7 @@ pub type Output {
   pub readonly text: Text,
   names: Map<Symbol, Text>,
   sources: Map<Symbol, Source> = Map(),  // Of the symbols that it uses from other files.
+  writes_imports: Bool,                  // Whether the imports' text is more than blanks.
 }
 
 // If a program has several emitters, give each its own name. Then one's symbols and sections are
@@ -81,7 +82,17 @@ pub fn Emitter.render(self, file: Fragment, language: Language) -> Output fails 
     is_written_out(result.text, whole, [], result.names, Map(), "", language)
   }
 
-  pieces = choose_fallbacks(flatten(file, @contents))
+  pieces = flatten(file, @contents)
+  if depends_on_import_text(pieces) {
+    output = render_pieces(choose_fallbacks(pieces, writes_imports: true), language)
+    if output.writes_imports { return output }
+  }
+
+  render_pieces(choose_fallbacks(pieces, writes_imports: false), language)
+}
+
+// Renders a file whose sections are filled in, and whose fallbacks are chosen.
+fn render_pieces(pieces: [read Piece], language: Language) -> Output fails Problem {
   used_imports = gather_imports(pieces)
   scopes = find_scopes(pieces, proof_only([]), used_imports)
   proof mistakes_alike(scopes, pieces, [], language)
@@ -90,7 +101,8 @@ pub fn Emitter.render(self, file: Fragment, language: Language) -> Output fails 
   names = choose_names(scopes, globals, language) catch unnamed { fail unnamed.problem }
   proof rules_are_kept(pieces, [], scopes, globals, names, language)
   import_text = format_imports(used_imports, names, Map(), "", language)
-  Output { text: write(pieces, names, Map(), import_text, language), names }
+  text = write(pieces, names, Map(), import_text, language)
+  Output { text, names, writes_imports: not is_white_space(import_text) }
 }
 
 // Returns the name that a symbol was given, or none if it doesn't appear in this file. For

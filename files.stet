@@ -36,8 +36,23 @@ pub fn Emitter.render_all(self, files: [File], language: Language) -> List<Outpu
   }
 
   check_modules(files)
-  flat = @flatten_all(files).map(pieces => choose_fallbacks(pieces))
-  prove identical(flat, wholes)
+  flat = @flatten_all(files)
+
+  // A file's imports are taken to write something until a render shows that they don't.
+  var writes_imports = flat.map(pieces => depends_on_import_text(pieces))
+  loop {
+    chosen = List.filled_by(flat.size, file => choose_fallbacks(flat[file], writes_imports[file]))
+    outputs = render_files(chosen, files, language)
+    confirmed =
+      List.filled_by(flat.size, file => writes_imports[file] and outputs[file].writes_imports)
+    if confirmed == writes_imports { return outputs }
+    writes_imports = confirmed
+  }
+}
+
+// Renders files whose sections are filled in, and whose fallbacks are chosen.
+fn render_files(flat: [List<read Piece>], files: [File], language: Language) -> List<Output>
+    fails FileProblem {
   directory = Directory(flat)
   drafts = draft_all(flat, files, directory, language)
   names = choose_all_names(drafts, language) catch unnamed {
@@ -196,7 +211,8 @@ fn Draft.finish(
 
   prove lists_imports(listed, pieces, files)
   import_text = format_imports(listed, names, sources, module, language)
-  Output { text: write(pieces, names, sources, import_text, language), names, sources }
+  text = write(pieces, names, sources, import_text, language)
+  Output { text, names, sources, writes_imports: not is_white_space(import_text) }
 }
 
 fn check_modules(files: [File]) fails FileProblem {
