@@ -3,7 +3,7 @@
 
 import emitter {
   Emitter, Fragment, Import, Language, ascii_identifier, code, declare, declare_outside, imported,
-  imported_module_fixed, indent, lines, mention, raw, scope, verbatim,
+  imported_module_fixed, imports, indent, lines, mention, or_else, raw, scope, verbatim,
 }
 import tasks
 
@@ -16,6 +16,8 @@ data WrongEnding { shape: Text }
 data TooCostly { shape: Text }
 
 fn format_imports(list: [Import]) -> Text { list.map(each => "use {each.alias}\n").join("") }
+
+fn write_no_imports(_list: [Import]) -> Text { "" }
 
 fn eight_letters(spelling: Str) -> Text { ascii_identifier(spelling).first_bytes(8) }
 
@@ -110,6 +112,32 @@ fn main() {
   check("every version kept", " {last}", language, (edit out, edit file, index) => {
     out.append(out.section("version"), file)
     file.add(" {index}")
+  })
+
+  check("nested empty bodies", "[pass]", language, (edit _, edit file, index) => {
+    file = or_else(file, "pass")
+    if index == last { file = "[{file}]" }
+  })
+
+  check("nested bodies around a word", "[x]", language, (edit _, edit file, index) => {
+    if index == 0 { file = "x" }
+    file = or_else(file, "pass")
+    if index == last { file = "[{file}]" }
+  })
+
+  check("nested blanks", "\t" + " ".repeat(count), language, (edit _, edit file, _) => {
+    file = or_else("{file} ", "\t")
+  })
+
+  check("nested fallbacks", "x" + " ".repeat(count), language, (edit _, edit file, _) => {
+    file = or_else(" ", "x{file}")
+  })
+
+  silent = Language { format_imports: write_no_imports }
+  check("nested blank imports", "[pass] get", silent, (edit _, edit file, index) => {
+    if index == 0 { file = imports() }
+    file = or_else(file, "pass")
+    if index == last { file = "[{file}] {imported("http", "get")}" }
   })
 
   check("short names", ";", Language { legalize: eight_letters }, (edit out, edit file, index) => {

@@ -2,7 +2,8 @@
 // each list costs and what every file says.
 
 import emitter {
-  Emitter, File, Fragment, Import, Language, Symbol, declare, global, imported, join, member, scope,
+  Emitter, File, Fragment, Import, Language, Symbol, code, declare, global, imported, imports, join,
+  member, or_else, scope,
 }
 import tasks
 
@@ -123,5 +124,18 @@ fn main() {
     "two files declare the same crowd",
     (edit out) => List.filled(2, declare_all(new_items(edit out, count))),
     _ => items(0, count),
+  )
+
+  check(
+    "each has a fallback for its imports",
+    (edit out) => {
+      symbols = new_items(edit out, count)
+      header = or_else(imports(), "none\n")
+      List.filled_by(count, at => code("{header}{declare(symbols[at])} {symbols[at - at % 2]}"))
+    },
+    file => {
+      if file % 2 == 0 { return "none\nitem item" }
+      "from {module_of(file - 1)} import item as item_2\nitem item_2"
+    },
   )
 }
