@@ -83,6 +83,8 @@ pub fn Emitter.render(self, file: Fragment, language: Language) -> Output fails 
   }
 
   pieces = flatten(file, @contents)
+  if not has_fallback(pieces) { return render_pieces(pieces, language) }  // This saves a copy.
+
   if depends_on_import_text(pieces) {
     output = render_pieces(choose_fallbacks(pieces, writes_imports: true), language)
     if output.writes_imports { return output }

@@ -8,6 +8,10 @@ pub fn or_else(take body: Fragment, take fallback: Fragment) -> Fragment {
   Fragment.of([:begin_fallback, :nested(fallback), :begin_body, :nested(body), :end_body])
 }
 
+fn has_fallback(pieces: [read Piece]) -> Bool {
+  pieces.any(piece => piece is :begin_fallback | :begin_body | :end_body)
+}
+
 // Returns the pieces that are written, which leaves out the fallback of each body that isn't blank.
 // It reads backward, so that it has seen a body by the time it gets to that body's fallback.
 fn choose_fallbacks(pieces: [read Piece], writes_imports: Bool) -> List<read Piece> {
@@ -44,7 +48,6 @@ fn is_white_space(text: Str) -> Bool { text.bytes.all(byte => byte is ' ' | '\t'
 // Whether the file has imports, and a fallback that depends on whether they come out blank. Only a
 // render can tell that, since it's up to the language's format, which needs their names.
 fn depends_on_import_text(pieces: [read Piece]) -> Bool {
-  if not pieces.any(piece => piece is :begin_body) { return false }
   if not pieces.any(piece => piece is :imports) { return false }
 
   without_fallback = choose_fallbacks(pieces, writes_imports: true)

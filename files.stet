@@ -38,6 +38,9 @@ pub fn Emitter.render_all(self, files: [File], language: Language) -> List<Outpu
   check_modules(files)
   flat = @flatten_all(files)
 
+  // This saves a copy.
+  if not flat.any(has_fallback) { return render_files(flat, files, language) }
+
   // A file's imports are taken to write something until a render shows that they don't.
   var writes_imports = flat.map(pieces => depends_on_import_text(pieces))
   loop {
