@@ -23,7 +23,9 @@ part meaning
 part rules
 part mistakes
 part file_rules
+part fallback_rules
 part proofs/sections
+part proofs/fallbacks
 part proofs/scopes
 part proofs/outline
 part proofs/references

@@ -15,10 +15,17 @@ fn has_fallback(pieces: [read Piece]) -> Bool {
 // Returns the pieces that are written, which leaves out the fallback of each body that isn't blank.
 // It reads backward, so that it has seen a body by the time it gets to that body's fallback.
 fn choose_fallbacks(pieces: [read Piece], writes_imports: Bool) -> List<read Piece> {
+  claim identical(result, chosen(pieces, writes_imports))
+
   var kept = List<read Piece>()
   var blank_bodies: Size = 0  // Those around this piece that are blank so far. They're innermost.
   var dropped_fallbacks: Size = 0  // Those around this piece that are being left out.
-  for piece in reverse pieces {
+  for at, piece in reverse pieces {
+    invariant identical(
+      Choice { kept: kept.reversed(), blank_bodies, dropped_fallbacks },
+      read_back(pieces[at..], no_choice(), writes_imports),
+    )
+
     match piece {
       :end_body => if dropped_fallbacks == 0 { blank_bodies += 1 }
       :begin_body => if blank_bodies > 0 { blank_bodies -= 1 } else { dropped_fallbacks += 1 }

@@ -1,0 +1,146 @@
+// Why two counts, kept while reading backward, are enough to choose nested fallbacks.
+
+part of emitter
+
+// A fallback is dropped only once every body around it is known not to be blank.
+spec fn is_possible(choice: Choice) -> Bool {
+  min(choice.blank_bodies, choice.dropped_fallbacks) == 0
+}
+
+proof fn stays_possible(pieces: [Piece], writes_imports: Bool) {
+  claim is_possible(read_back(pieces, no_choice(), writes_imports))
+
+  if pieces.size > 0 { stays_possible(pieces[1..], writes_imports) }
+}
+
+proof fn reads_in_parts(first: [Piece], rest: [Piece], later: Choice, writes_imports: Bool) {
+  claim identical(
+    read_back(first + rest, later, writes_imports),
+    read_back(first, read_back(rest, later, writes_imports), writes_imports),
+  )
+
+  if first.size > 0 { reads_in_parts(first[1..], rest, later, writes_imports) }
+}
+
+proof fn reads_in_place(before: [Piece], middle: [Piece], after: [Piece], writes_imports: Bool) {
+  spec later = read_back(after, no_choice(), writes_imports)
+
+  claim is_possible(later)
+  claim identical(
+    chosen(before + middle + after, writes_imports),
+    read_back(before, read_back(middle, later, writes_imports), writes_imports).kept,
+  )
+
+  stays_possible(after, writes_imports)
+  reads_in_parts(before + middle, after, no_choice(), writes_imports)
+  reads_in_parts(before, middle, later, writes_imports)
+}
+
+proof fn reads_while_dropping(pieces: [Piece], later: Choice, writes_imports: Bool) {
+  require ends_its_fallbacks(pieces), later.blank_bodies == 0, later.dropped_fallbacks > 0
+  claim identical(read_back(pieces, later, writes_imports), Choice {
+    ..later,
+    dropped_fallbacks: later.dropped_fallbacks + open_fallbacks(pieces),
+  })
+
+  if pieces.size > 0 { reads_while_dropping(pieces[1..], later, writes_imports) }
+}
+
+proof fn reads_while_keeping(pieces: [Piece], later: Choice, writes_imports: Bool) {
+  require ends_its_fallbacks(pieces), later.blank_bodies >= 0, later.dropped_fallbacks == 0
+
+  spec choice = read_back(pieces, later, writes_imports)
+
+  claim if are_blank(pieces, writes_imports) {
+    choice.blank_bodies == later.blank_bodies + open_bodies(pieces)
+      and choice.dropped_fallbacks == 0
+  } else {
+    choice.blank_bodies == 0 and 0 <= choice.dropped_fallbacks <= open_fallbacks(pieces)
+      or (choice.dropped_fallbacks == 0 and 0 <= choice.blank_bodies <= open_bodies(pieces))
+  }
+
+  claim are_blank(choice.kept, writes_imports)
+    == (are_blank(pieces, writes_imports) and are_blank(later.kept, writes_imports))
+
+  if pieces.size > 0 { reads_while_keeping(pieces[1..], later, writes_imports) }
+}
+
+proof fn reads_one_fallback(fallback: [Piece], body: [Piece], later: Choice, writes_imports: Bool) {
+  require has_whole_fallbacks(fallback), has_whole_fallbacks(body), is_possible(later)
+
+  spec both = paired(fallback, body)
+  spec plain = if are_blank(chosen(body, writes_imports), writes_imports) {
+    fallback + body
+  } else {
+    body
+  }
+
+  claim identical(read_back(both, later, writes_imports), read_back(plain, later, writes_imports))
+
+  in_body = read_back([Piece.end_body], later, writes_imports)
+  before_body = read_back(body, in_body, writes_imports)
+  in_fallback = read_back([Piece.begin_body], before_body, writes_imports)
+  start = [Piece.begin_fallback] + fallback
+  reads_in_parts(start + [Piece.begin_body] + body, [Piece.end_body], later, writes_imports)
+  reads_in_parts(start + [Piece.begin_body], body, in_body, writes_imports)
+  reads_in_parts(start, [Piece.begin_body], before_body, writes_imports)
+  reads_in_parts([Piece.begin_fallback], fallback, in_fallback, writes_imports)
+  reads_in_parts(fallback, body, later, writes_imports)
+  if later.dropped_fallbacks > 0 {
+    reads_while_dropping(body, later, writes_imports)
+    reads_while_dropping(fallback, later, writes_imports)
+    reads_while_dropping(fallback, in_fallback, writes_imports)
+  } else {
+    reads_while_keeping(body, no_choice(), writes_imports)
+    reads_while_keeping(body, later, writes_imports)
+    reads_while_keeping(body, in_body, writes_imports)
+    outer_body_changes_nothing(body, later, writes_imports)
+    if are_blank(body, writes_imports) {
+      reads_while_keeping(fallback, in_fallback, writes_imports)
+    } else {
+      reads_while_dropping(fallback, in_fallback, writes_imports)
+    }
+  }
+}
+
+proof fn outer_body_changes_nothing(pieces: [Piece], later: Choice, writes_imports: Bool) {
+  require ends_its_fallbacks(pieces), later.blank_bodies >= 0, later.dropped_fallbacks == 0
+
+  spec alone = read_back(pieces, later, writes_imports)
+  spec more = if are_blank(pieces, writes_imports) { 1 } else { 0 }
+
+  claim identical(
+    read_back(pieces, Choice { ..later, blank_bodies: later.blank_bodies + 1 }, writes_imports),
+    Choice { ..alone, blank_bodies: alone.blank_bodies + more },
+  )
+
+  if pieces.size > 0 {
+    outer_body_changes_nothing(pieces[1..], later, writes_imports)
+    reads_while_keeping(pieces[1..], later, writes_imports)
+  }
+}
+
+proof fn reads_plain_pieces(pieces: [Piece], writes_imports: Bool) {
+  require every piece in pieces { piece is not :begin_fallback | :begin_body | :end_body }
+  claim identical(read_back(pieces, no_choice(), writes_imports), Choice {
+    ..no_choice(),
+    kept: pieces,
+  })
+
+  claim has_whole_fallbacks(pieces)
+
+  if pieces.size > 0 { reads_plain_pieces(pieces[1..], writes_imports) }
+}
+
+proof fn ends_in_parts(first: [Piece], rest: [Piece]) {
+  require ends_its_fallbacks(first), ends_its_fallbacks(rest)
+  claim ends_its_fallbacks(first + rest)
+
+  if first.size > 0 { ends_in_parts(first[1..], rest) }
+}
+
+proof fn ends_one_more(piece: Piece, rest: [Piece]) {
+  require ends_its_fallbacks(rest)
+  require open_bodies([piece] + rest) >= 0, open_fallbacks([piece] + rest) >= 0
+  claim ends_its_fallbacks([piece] + rest)
+}
