@@ -68,23 +68,22 @@ pub fn Emitter.new(take name: Text = "") -> Emitter { Emitter { name: Frozen.of(
 pub fn Emitter.render(self, file: Fragment, language: Language) -> Output fails Problem {
   spec whole = expanded(file.pieces.value, SpecMap.of(@contents))
 
-  // It fails if the fragment has a mistake, and otherwise only if the language falls short.
-  claim if has_mistake(whole, [], language) { fails }
+  // Even a fallback that isn't written needs its sections filled.
+  claim if has_section(whole) { fails }
   claim if fails problem {
-    has_mistake(whole, [], language)
-      or problem is :no_legal_name(_)
-      or (problem is :no_import_format(_) and has_no_format(language))
+    has_section(whole)
+      or is_rightly_refused(problem, chosen(whole, writes_imports: true), language)
+      or is_rightly_refused(problem, chosen(whole, writes_imports: false), language)
   }
 
-  claim if succeeds { are_names_legal(whole, [], result.names, language) }
-  claim if succeeds { is_nothing_shadowed(whole, [], result.names, language) }
-  claim if succeeds { is_nothing_captured(whole, [], result.names, language) }
-  claim if succeeds { are_spellings_kept(whole, [], result.names, language) }
-  claim if succeeds and is_blank(language.indentation) {
-    is_written_out(result.text, whole, [], result.names, Map(), "", language)
+  claim if succeeds {
+    is_rendering_of(result, chosen(whole, writes_imports: true), language)
+      or is_rendering_of(result, chosen(whole, writes_imports: false), language)
   }
 
   pieces = flatten(file, @contents)
+  proof choosing_adds_nothing(pieces, true)
+  proof choosing_adds_nothing(pieces, false)
   if not has_fallback(pieces) { return render_pieces(pieces, language) }  // This saves a copy.
 
   if depends_on_import_text(pieces) {
@@ -97,6 +96,10 @@ pub fn Emitter.render(self, file: Fragment, language: Language) -> Output fails 
 
 // Renders a file whose sections are filled in, and whose fallbacks are chosen.
 fn render_pieces(pieces: [read Piece], language: Language) -> Output fails Problem {
+  proved require not has_section(pieces)
+  claim if fails problem { is_rightly_refused(problem, pieces, language) }
+  claim if succeeds { is_rendering_of(result, pieces, language) }
+
   used_imports = gather_imports(pieces)
   scopes = find_scopes(pieces, proof_only([]), used_imports)
   proof mistakes_alike(scopes, pieces, [], language)
@@ -106,7 +109,15 @@ fn render_pieces(pieces: [read Piece], language: Language) -> Output fails Probl
   proof rules_are_kept(pieces, [], scopes, globals, names, language)
   import_text = format_imports(used_imports, names, Map(), "", language)
   text = write(pieces, names, Map(), import_text, language)
-  Output { text, names, writes_imports: not is_white_space(import_text) }
+  output = Output { text, names, writes_imports: not is_white_space(import_text) }
+
+  // The search is much shorter if these two parts of the claim are proved by themselves.
+  prove not has_mistake(pieces, [], language)
+  prove if is_blank(language.indentation) {
+    is_written_out(output.text, pieces, [], output.names, Map(), "", language)
+  }
+
+  output
 }
 
 // Returns the name that a symbol was given, or none if it doesn't appear in this file. For

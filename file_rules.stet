@@ -2,6 +2,30 @@
 
 part of emitter
 
+// Each file is as it's written, once its fallbacks are chosen.
+spec fn are_chosen_from(written: [List<Piece>], wholes: [List<Piece>]) -> Bool {
+  opaque
+  written.size == wholes.size and every number, whole in wholes {
+    any writes_imports: Bool { identical(written[number], chosen(whole, writes_imports)) }
+  }
+}
+
+// No file has a mistake, and the outputs keep all the rules below.
+spec fn are_renderings_of(
+  outputs: [Output],
+  files: [File],
+  wholes: [List<Piece>],
+  language: Language,
+) -> Bool {
+  opaque
+  (every whole in wholes { not has_mistake(whole, wholes, language) })
+    and are_files_well_named(outputs, wholes, language)
+    and are_all_spellings_kept(outputs, wholes, language)
+    and have_one_name_each(outputs, wholes)
+    and have_true_sources(outputs, files, wholes)
+    and (not is_blank(language.indentation) or are_written_out(outputs, files, wholes, language))
+}
+
 spec fn has_duplicate_module(files: [File]) -> Bool {
   any file in files { is_named_twice(file.module, files) }
 }

@@ -19,33 +19,41 @@ pub fn Emitter.render_all(self, files: [File], language: Language) -> List<Outpu
     fails FileProblem {
   spec wholes = files.map(file => expanded(file.fragment.pieces.value, SpecMap.of(@contents)))
 
-  // It fails if any file has a mistake, and otherwise only if the language falls short.
   claim if succeeds { not has_duplicate_module(files) }
   claim if succeeds {
-    every whole in wholes { not has_mistake(whole, wholes, language) }
+    every whole in wholes { not has_section(whole) }
   }
 
-  claim if fails error { is_rightly_blamed(error, files, wholes, language) }
+  claim if fails error {
+    is_named_twice(error.module, files)
+      or (any number, file in files { file.module == error.module and has_section(wholes[number]) })
+      or any written: List<List<Piece>> {
+        are_chosen_from(written, wholes) and is_rightly_blamed(error, files, written, language)
+      }
+  }
 
-  claim if succeeds { are_files_well_named(result, wholes, language) }
-  claim if succeeds { are_all_spellings_kept(result, wholes, language) }
-  claim if succeeds { have_one_name_each(result, wholes) }
-  claim if succeeds { have_true_sources(result, files, wholes) }
-  claim if succeeds and is_blank(language.indentation) {
-    are_written_out(result, files, wholes, language)
+  claim if succeeds {
+    any written: List<List<Piece>> {
+      are_chosen_from(written, wholes) and are_renderings_of(result, files, written, language)
+    }
   }
 
   check_modules(files)
   flat = @flatten_all(files)
+  prove identical(flat, wholes)
 
   // This saves a copy.
-  if not flat.any(has_fallback) { return render_files(flat, files, language) }
+  if not flat.any(has_fallback) {
+    proof plain_files_are_chosen(flat)
+    return render_files(flat, files, language)
+  }
 
   // A file's imports are taken to write something until a render shows that they don't.
   var writes_imports = flat.map(pieces => depends_on_import_text(pieces))
   loop {
-    chosen = List.filled_by(flat.size, file => choose_fallbacks(flat[file], writes_imports[file]))
-    outputs = render_files(chosen, files, language)
+    written = List.filled_by(flat.size, file => choose_fallbacks(flat[file], writes_imports[file]))
+    proof files_are_chosen(written, flat, writes_imports)
+    outputs = render_files(written, files, language)
     confirmed =
       List.filled_by(flat.size, file => writes_imports[file] and outputs[file].writes_imports)
     if confirmed == writes_imports { return outputs }
@@ -56,6 +64,11 @@ pub fn Emitter.render_all(self, files: [File], language: Language) -> List<Outpu
 // Renders files whose sections are filled in, and whose fallbacks are chosen.
 fn render_files(flat: [List<read Piece>], files: [File], language: Language) -> List<Output>
     fails FileProblem {
+  proved require every pieces in flat { not has_section(pieces) }
+  proved require files.size == flat.size
+  claim if fails error { is_rightly_blamed(error, files, flat, language) }
+  claim if succeeds { are_renderings_of(result, files, flat, language) }
+
   directory = Directory(flat)
   drafts = draft_all(flat, files, directory, language)
   names = choose_all_names(drafts, language) catch unnamed {

@@ -2,6 +2,26 @@
 
 part of emitter
 
+// The pieces have a mistake, unless it's the language that falls short.
+spec fn is_rightly_refused(problem: Problem, pieces: [Piece], language: Language) -> Bool {
+  opaque
+  has_mistake(pieces, [], language)
+    or problem is :no_legal_name(_)
+    or (problem is :no_import_format(_) and has_no_format(language))
+}
+
+// The pieces have no mistake, and the output keeps all the rules below.
+spec fn is_rendering_of(output: Output, pieces: [Piece], language: Language) -> Bool {
+  opaque
+  not has_mistake(pieces, [], language)
+    and are_names_legal(pieces, [], output.names, language)
+    and is_nothing_shadowed(pieces, [], output.names, language)
+    and is_nothing_captured(pieces, [], output.names, language)
+    and are_spellings_kept(pieces, [], output.names, language)
+    and (not is_blank(language.indentation)
+      or is_written_out(output.text, pieces, [], output.names, Map(), "", language))
+}
+
 spec fn is_same_name(a: Str, b: Str, language: Language) -> Bool {
   language.name_key(a) == language.name_key(b)
 }

@@ -144,3 +144,38 @@ proof fn ends_one_more(piece: Piece, rest: [Piece]) {
   require open_bodies([piece] + rest) >= 0, open_fallbacks([piece] + rest) >= 0
   claim ends_its_fallbacks([piece] + rest)
 }
+
+proof fn choosing_adds_nothing(pieces: [Piece], writes_imports: Bool) {
+  claim has_section(pieces) or not has_section(chosen(pieces, writes_imports))
+  claim identical(chosen(pieces, writes_imports), pieces)
+    or any piece in pieces { piece is :begin_fallback | :begin_body | :end_body }
+
+  if pieces.size > 0 { choosing_adds_nothing(pieces[1..], writes_imports) }
+  if every piece in pieces { piece is not :begin_fallback | :begin_body | :end_body } {
+    only_fallbacks_are_left_out(pieces, writes_imports)
+  }
+}
+
+proof fn plain_files_are_chosen(wholes: [List<Piece>]) {
+  require every whole in wholes {
+    every piece in whole { piece is not :begin_fallback | :begin_body | :end_body }
+  }
+
+  claim are_chosen_from(wholes, wholes)
+
+  prove every whole in wholes { identical(whole, chosen(whole, false)) } by {
+    only_fallbacks_are_left_out(whole, false)
+  }
+}
+
+proof fn files_are_chosen(written: [List<Piece>], wholes: [List<Piece>], writes_imports: [Bool]) {
+  require written.size == wholes.size, writes_imports.size == wholes.size
+  require every number, whole in wholes {
+    not has_section(whole) and identical(written[number], chosen(whole, writes_imports[number]))
+  }
+
+  claim are_chosen_from(written, wholes)
+  claim every number in 0..written.size { not has_section(written[number]) } by {
+    choosing_adds_nothing(wholes[number], writes_imports[number])
+  }
+}
