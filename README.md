@@ -49,6 +49,7 @@ Where a `Fragment` is expected, a string literal is one, and `code("…")` makes
 |-|-|
 | `indent(body)`, `join(parts, separator)`, `lines(parts)`, `fragment.add(more)` | Layout |
 | `text(s)`, `verbatim(s)` | Text. The later lines of verbatim text aren't indented, as a multi-line string needs |
+| `or_else(body, fallback)` | The body, with the fallback before it if the body is blank |
 | `out.section(label)` | A place to fill later, once by `out.fill` or piece by piece by `out.append` |
 | `out.symbol(preferred)`, `out.fixed_symbol(name)` | A symbol that may be renamed, or one that may not. Interpolate it to refer to it |
 | `scope(body)` | A scope. It writes no braces |
@@ -74,6 +75,22 @@ The file gets `import re as re`, and generated names give way to it. If it's ill
 `out.render(file, language)` returns an `Output`, which has the `text`, and `name_of(symbol)` for when the caller needs a name, as for a shader's uniform. Or it fails with a `Problem` (problems.stet), and returns no text. A `Language` (language.stet) has the reserved words, and your functions for making a legal identifier and formatting imports. It can also ignore the case of ASCII letters, and spell numbered names its own way.
 
 Use a symbol or a section only with the emitter that made it. **If a program has several emitters, give each its own name,** as in `Emitter("client")`. Then a stray symbol is out of scope, and a stray section is unfilled. Emitters with the same name or with none, and copies of one emitter, can take each other's symbols and sections for their own.
+
+## A fallback for a blank body
+`or_else(body, fallback)` saves you from tracking whether a body wrote anything. This uses the `python` language from above:
+```stet
+fields = List<Fragment>()
+file = code("class Empty:\n{indent(or_else(lines(fields), "pass"))}")
+Console.print(Emitter().render(file, python).text)
+```
+```python
+class Empty:
+    pass
+```
+- **A body is blank** if it writes nothing but spaces, tabs, carriage returns and line breaks. A comment or a symbol's name isn't blank. It's judged when you render, so it may hold sections that you fill later.
+- **A blank body is still written,** after its fallback, so its blanks and its `mention`s stay. The call makes no scope and adds no line break. It may be nested, and what an inner one writes counts toward the body around it.
+- **A fallback that isn't written** declares nothing, imports nothing and takes no name, and its references aren't checked. Its sections still have to be filled.
+- **`imports()` is blank** if the file has none, or your format makes only blanks of them. That's judged without the fallbacks that depend on it, so one that has the file's only import is written, and so is the import. If your format leaves imports blank there, the files are rendered again, and once more each time that the new fallbacks make another file's imports blank.
 
 ## Several files
 `out.render_all(files, language)` renders a list of files that use each other's symbols, and returns an `Output` for each, in your order. This uses the `python` language from above:
@@ -113,7 +130,8 @@ With several files, each step goes through them in your order. A symbol that sev
 No other names are invented. Once the numbered ones run out, `render` fails with `no_legal_name`, even if legal names remain. With a limit of two characters, that happens to the twelfth symbol in a scope that wants `ab`.
 
 ## What's proved and what's tested
-**Proved** of `render`, for any fragment, which is a list of pieces such as text, declarations and references. The claims are at the top of `render`, and their terms are in rules.stet, mistakes.stet and meaning.stet.
+**Proved** of `render`, for any fragment, which is a list of pieces such as text, declarations and references. The claims are at the top of `render`, and their terms are in rules.stet, mistakes.stet, meaning.stet and fallback_rules.stet.
+- However fallbacks are nested, a blank body gives the same pieces as its fallback and then the body would in that place, and any other body gives the same pieces as it would by itself. Whether `imports()` counts as blank is only tested. The rules below are about the pieces that this leaves, but an unfilled section or one inside itself is refused in any fallback.
 - Each declared symbol has one name. A fixed name, including an import's, is as you spelled it. Every name is legal and unreserved, apart from those in raw text.
 - Two symbols with one name are never in scope together, unless both names are fixed.
 - Looking a name up from where it's referred to finds the symbol that you meant. A `member` isn't looked up. No generated name captures a name that raw text uses, and nothing captures a global.
@@ -132,12 +150,12 @@ No other names are invented. Once the numbered ones run out, `render` fails with
 **Where the proofs stop.** They start from a fragment's pieces, and cover the calls that return, so they don't show that rendering ends or never panics. That each scope's two ends match is checked at run time, and so is that another file's symbol has been given a name. Your `Language` is trusted: whatever `legalize` returns counts as legal, unless it's empty, and `name_key` says which names are the same. As with any Stet library, the proofs are checked with the package's own uses, and `stet doc PROVE-MORE.library` says how to rely on them in yours.
 
 **Only tested:**
-- That literals, `scope`, `declare` and the other calls make the right pieces, and that each new symbol and section is distinct. Only three have claims: `raw` keeps each of its names, and `imported_fixed` and `imported_module_fixed` make a fixed symbol with the module, name and alias that you gave.
+- That literals, `scope`, `declare`, `or_else` and the other calls make the right pieces, and that each new symbol and section is distinct. Only three have claims: `raw` keeps each of its names, and `imported_fixed` and `imported_module_fixed` make a fixed symbol with the module, name and alias that you gave.
 - How far each line is indented, and so that indentation comes back after verbatim text.
 - That `no_legal_name` is reported only when the numbered names have run out, and `no_import_format` only when an import is used.
-- Which of two rivals is renamed, and how it's numbered. So it's also only tested that a file with sections comes out byte for byte as it would without them.
+- Which of two rivals is renamed, and how it's numbered. So it's also only tested that a file with sections or fallbacks comes out byte for byte as it would with their pieces written in place.
 - The order of the imports, which `Problem` is reported, and `name_of`.
 - That adding a file changes no other's text unless they declare a symbol in common, and that a list of one file gives the same text as `render`.
 - Which module `no_legal_name` and `no_import_format` are reported for.
 
-Thousands of random programs, in four languages, are checked against a brute-force model (tests/rules.tests). It looks each name up, writes the whole expected file, and says which errors would be true. The programs use every kind of declaration, reference, import and section. Thousands of random lists of files are checked against a model that links them, and takes the turns for names by brute force (tests/projects.tests). Thousands of random layouts are checked against a model of each line's indentation (tests/layout.tests). Layout and each error also have example tests. test/large.stet builds and renders 100,000 functions, nested scopes, aliases and more, test/crowds.stet renders 150 kinds of file in which thousands of symbols compete for names, and test/many_files.stet renders lists of up to 50,000 files. Each takes about a second or less when optimized, and fails if it goes over a limit on time or memory.
+Thousands of random programs, in four languages, are checked against a brute-force model (tests/rules.tests). It looks each name up, writes the whole expected file, and says which errors would be true. The programs use every kind of declaration, reference, import and section, and fallbacks that are written and that aren't. Thousands of random lists of files are checked against a model that links them, and takes the turns for names by brute force (tests/projects.tests). Thousands of random layouts are checked against a model of each line's indentation and of which bodies are blank (tests/layout.tests). Layout and each error also have example tests. test/large.stet builds and renders 100,000 functions, nested scopes, nested fallbacks, aliases and more, test/crowds.stet renders 150 kinds of file in which thousands of symbols compete for names, and test/many_files.stet renders lists of up to 50,000 files. Each takes about a second or less when optimized, and fails if it goes over a limit on time or memory.
