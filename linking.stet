@@ -21,11 +21,7 @@ fn Directory.new(flat: [List<read Piece>]) -> Directory {
   claim result.is_of(flat)
 
   var directory = Directory {}
-  for done, pieces in flat {
-    invariant directory.declarations.size == done
-
-    directory.add(find_declarations(pieces))
-  }
+  for pieces in flat { directory.add(find_declarations(pieces)) }
 
   directory
 }

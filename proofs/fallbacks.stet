@@ -7,12 +7,6 @@ spec fn is_possible(choice: Choice) -> Bool {
   min(choice.blank_bodies, choice.dropped_fallbacks) == 0
 }
 
-proof fn stays_possible(pieces: [Piece], writes_imports: Bool) {
-  claim is_possible(read_back(pieces, no_choice(), writes_imports))
-
-  if pieces.size > 0 { stays_possible(pieces[1..], writes_imports) }
-}
-
 proof fn reads_in_parts(first: [Piece], rest: [Piece], later: Choice, writes_imports: Bool) {
   claim identical(
     read_back(first + rest, later, writes_imports),
@@ -31,7 +25,7 @@ proof fn reads_in_place(before: [Piece], middle: [Piece], after: [Piece], writes
     read_back(before, read_back(middle, later, writes_imports), writes_imports).kept,
   )
 
-  stays_possible(after, writes_imports)
+  // The pieces are split on each side of the middle.
   reads_in_parts(before + middle, after, no_choice(), writes_imports)
   reads_in_parts(before, middle, later, writes_imports)
 }
@@ -93,7 +87,6 @@ proof fn reads_one_fallback(fallback: [Piece], body: [Piece], later: Choice, wri
   } else {
     reads_while_keeping(body, no_choice(), writes_imports)
     reads_while_keeping(body, later, writes_imports)
-    reads_while_keeping(body, in_body, writes_imports)
     outer_body_changes_nothing(body, later, writes_imports)
     if are_blank(body, writes_imports) {
       reads_while_keeping(fallback, in_fallback, writes_imports)

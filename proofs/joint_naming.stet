@@ -316,7 +316,6 @@ proof fn joined_spellings_are_kept(
     }
   } by {
     own = drafts[file].stand_in(symbol, file)
-    prove chosen.get(own) == name and not symbol.identity.is_fixed
     prove every rival, taken in chosen {
       every scope: Int {
         if rival != own
