@@ -3,9 +3,11 @@
 part proofs/writer
 
 // A line's indentation is written along with its first character, so an empty line gets none.
+//
+// It holds bytes, since JavaScript copies a whole Text that's read after it grew.
 pub type Writer {
-  pub readonly output: Text = "",
-  indentation: Text = "",
+  pub readonly output: List<u8> = [],
+  indentation: List<u8> = [],
   open_indents: List<OpenIndent> = [],
   owed_margins: Text = "",  // Margins that ended while their line was still empty.
 
@@ -69,8 +71,7 @@ pub spec fn Writer.has_ended_with(self, before: Writer, text: [u8]) -> Bool {
   at = @output.size - text.size
   at >= 0
     and appears_at(@output, text, at)
-    and (not before.indents_with_blanks()
-      or unindented(@output.bytes[..at]) == unindented(before.output))
+    and (not before.indents_with_blanks() or unindented(@output[..at]) == unindented(before.output))
 }
 
 pub fn Writer.new() -> Writer {
@@ -110,7 +111,7 @@ pub fn Writer.write(edit self, text: Str) {
 pub fn Writer.write_verbatim(edit self, text: Str) {
   claim @has_added(old self, text)
   claim starts_a_line(@output) == starts_a_line(old @output + text)
-  claim @output.bytes.last_items(text.size) == text
+  claim @output.last_items(text.size) == text
   claim @has_ended_with(old self, text) and @has_gone_on(old self, text, false)
   claim text.is_empty() or @is_past_indentation()
 
@@ -131,13 +132,13 @@ fn Writer.write_unsplit(edit self, text: Str) {
       indentation_is_dropped(@output, @indentation + @owed_margins)
     }
 
-    @output.add(@indentation)
-    @output.add(@owed_margins)
+    @output.extend(@indentation)
+    @output.extend(@owed_margins)
   }
 
   @owed_margins.clear()
   @is_after_verbatim_break = false
-  @output.add(text)
+  @output.extend(text)
 }
 
 pub fn Writer.end_line(edit self) {
@@ -151,7 +152,7 @@ pub fn Writer.begin_indent(edit self, step: Str) {
   claim @has_gone_on(old self, "", false)
 
   @open_indents.push(OpenIndent { output_size: @output.size, indentation_size: @indentation.size })
-  @indentation.add(step)
+  @indentation.extend(step)
 }
 
 pub fn Writer.end_indent(edit self) {
@@ -169,7 +170,7 @@ pub fn Writer.begin_margin(edit self, margin: Str) {
   if @is_after_verbatim_break {
     // This line won't be indented, but the margin is the caller's own spaces, so it stays.
     @begin_indent(margin)
-    @output.add(margin)
+    @output.extend(margin)
   } else if @is_at_line_start() {
     @begin_indent(margin)
   } else {
@@ -184,13 +185,15 @@ pub fn Writer.end_margin(edit self) {
 
   began = @pop_indent()
   if @output.size == began.output_size {
-    @owed_margins.insert(0, @indentation[began.indentation_size..])
+    @owed_margins.insert(0, @indentation[began.indentation_size..].utf8_lossy())
   }
 
   @indentation.truncate(began.indentation_size)
 }
 
-pub fn Writer.finish(take self) -> Text { @output }
+pub fn Writer.finish(take self) -> Text {
+  @output.into_text() else panic("only whole texts are written")
+}
 
 fn Writer.pop_indent(edit self) -> OpenIndent {
   @open_indents.pop() else panic("an indent ends only after it begins")
