@@ -1,5 +1,5 @@
-import emitter { Fragment, ToFragment, code, indent, lines, verbatim }
-import ./helpers { render }
+import emitter { Emitter, Fragment, ToFragment, code, indent, lines, verbatim }
+import ./helpers { render, text_of }
 
 test "a literal takes fragments, text and integers" {
   borrowed = "b"
@@ -42,6 +42,36 @@ test "a margin is kept for text that follows an empty interpolation" {
 test "spaces that start a literal are plain text in the middle of a line" {
   tail = code(" + {code("b\nc")}")
   expect render("a{tail}") == "a + b\nc"
+}
+
+test "spaces between two interpolations are a margin if they start a line" {
+  (remark, expected) = each(
+    ("", "if x:\n    a()\n    b()"),
+    ("    # c\n", "if x:\n    # c\n    a()\n    b()"),
+    ("y;", "if x:\ny;    a()\nb()"),
+  )
+
+  var out = Emitter()
+  section = out.section("comment")
+  comment = each(code("{remark}"), code("{section}"))
+  file = code("if x:\n{comment}    {"a()\nb()"}")
+  out.fill(section, "{remark}")
+  expect text_of(out, file) == expected
+}
+
+test "a margin between two interpolations covers only the second" {
+  (nothing, first, second) = (Fragment(), code("p\n"), code("q\nr\n"))
+  expect render("  {first}\t{second}end") == "  p\n  \tq\n  \tr\n  end"
+  expect render("{nothing}  {first}  {second}") == "  p\n  q\n  r\n"
+}
+
+test "a margin between two interpolations leaves no spaces on an empty line" {
+  nothing = Fragment()
+  expect render("[\n{nothing}    {nothing}\n]") == "[\n\n]"
+}
+
+test "spaces between two interpolations are plain text if there's other text with them" {
+  expect render("{Fragment()}  f({"a\nb"})") == "  f(a\nb)"
 }
 
 type FieldType = number | list_of(FieldType)
