@@ -13,6 +13,37 @@ type Part =
   | in_margin(List<Part>)
   | in_section(List<Part>)
   | with_fallback(body: List<Part>, fallback: List<Part>)
+  | literal(Literal, List<Part>, List<Part>)
+
+// Literals with two interpolations. Any of them may come at the start of a line or in the middle.
+type Literal = spaced | spaced_twice | spaced_in_margin | two_lines | text_first | text_last
+
+fn Literal.fragment(self, a: Fragment, b: Fragment) -> Fragment {
+  match self {
+    :spaced => "{a} {b}"
+    :spaced_twice => "{a} {b} {a} "
+    :spaced_in_margin => " {a} {b}a"
+    :two_lines => " {a} {b}\n{a} {b}\n {a}"
+    :text_first => "{a}a {b}"
+    :text_last => "{a} a{b}"
+  }
+}
+
+// What the literal means, by the rules in README.md.
+fn Literal.parts(self, a: List<Part>, b: List<Part>) -> List<Part> {
+  spaced = a + [Part.in_margin(b)]
+  match self {
+    :spaced => spaced
+    :spaced_twice => spaced + [Part.in_margin(a), :plain_text(" ")]
+    :spaced_in_margin => [:in_margin(spaced + [Part.plain_text("a")])]
+    :two_lines => {
+      line_break = Part.plain_text("\n")
+      [Part.in_margin(spaced), line_break] + spaced + [line_break, :in_margin(a)]
+    }
+    :text_first => a + [Part.plain_text("a ")] + b
+    :text_last => a + [Part.plain_text(" a")] + b
+  }
+}
 
 const snippets: List<Text> = [
   "", "a", " a", "\n", "a\n", "\na", "a\n\n b", "a\r\n", "\r\n", "a\r", " \t",
@@ -21,7 +52,7 @@ const snippets: List<Text> = [
 fn random_parts(edit rng: random.Rng, depth: Int) -> List<Part> {
   var parts = List<Part>()
   for _ in 0..rng.below(5) {
-    parts.push(match rng.below(if depth < 4 { 14 } else { 7 }) {
+    parts.push(match rng.below(if depth < 4 { 16 } else { 7 }) {
       0..=2 => :plain_text(snippets[rng.below(snippets.size)])
       3..=5 => :verbatim_text(snippets[rng.below(snippets.size)])
       6 => :name
@@ -29,6 +60,11 @@ fn random_parts(edit rng: random.Rng, depth: Int) -> List<Part> {
       9..=10 => :in_margin(random_parts(edit rng, depth + 1))
       11..=12 =>
         :with_fallback(random_parts(edit rng, depth + 1), random_parts(edit rng, depth + 1))
+      13..=14 => :literal(
+        Literal.all[rng.below(Literal.all.size)],
+        random_parts(edit rng, depth + 2),
+        random_parts(edit rng, depth + 2),
+      )
       else => :in_section(random_parts(edit rng, depth + 1))
     })
   }
@@ -53,6 +89,8 @@ fn fragment_of(parts: [Part], edit out: Emitter) -> Fragment {
       }
       :with_fallback(body, fallback) =>
         or_else(fragment_of(body, edit out), fragment_of(fallback, edit out))
+      :literal(literal, a, b) =>
+        literal.fragment(fragment_of(a, edit out), fragment_of(b, edit out))
     })
   }
 
@@ -95,6 +133,7 @@ fn lay_out(parts: [Part], edit page: List<Line>) {
         if comes_out_blank(body) { lay_out(fallback, edit page) }
         lay_out(body, edit page)
       }
+      :literal(literal, a, b) => lay_out(literal.parts(a, b), edit page)
     }
   }
 }
