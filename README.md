@@ -43,7 +43,7 @@ def parse_row(class_2):
 demo/ has two longer programs, a JavaScript client generator and a GLSL shader generator, with their output in demo/expected/.
 
 ## Fragments
-Where a `Fragment` is expected, a string literal is one, and `code("…")` makes it one anywhere else. It can interpolate fragments, symbols, sections, text, integers and your own `ToFragment` types. Every line of an interpolation gets the leading spaces of the line that it's on. Write `\{` for a brace.
+Where a `Fragment` is expected, a string literal is one, and `code("…")` makes it one anywhere else. It can interpolate fragments, symbols, sections, text, integers and your own `ToFragment` types. Every line of an interpolation gets the *margin* of the literal's line that it's on, which is the spaces and tabs that the line starts with. Write `\{` for a brace.
 
 | Call | What it gives |
 |-|-|
@@ -60,6 +60,8 @@ Where a `Fragment` is expected, a string literal is one, and `code("…")` makes
 | `mention(symbol)` | A use of a symbol that writes nothing |
 | `imports()` | Where the imports go, if not at the top |
 | `global(name)`, `raw(s, declares: […], uses: […])` | Names in your own text, which generated names then avoid |
+
+**Spaces or tabs between two interpolations are a margin for the second, if they start a line of the output,** as if they and it were a literal of their own. So `"if x:\n{comment}    {body}"` indents all of the body, if the comment is empty or ends in a line break. They stay plain text in the middle of a line, as after the comment `y;`, or if any other text is with them, as in `"{comment}    return {value}"`. Then the interpolation's later lines don't get them.
 
 **Text is never parsed.** A name that you write as plain text, such as `print`, is safe from capture only if you reserve it or write it with `global` or `raw`.
 

@@ -1,7 +1,8 @@
 // Lets a string literal stand for a fragment, as in `scope("({declare(x)}) => {x} + {offset}")`.
 //
 // If a line of the literal starts with spaces or tabs, which are its margin, every line of what's
-// interpolated there gets that margin too.
+// interpolated there gets that margin too. Spaces or tabs that are all that's between two
+// interpolations are a margin for the second.
 
 part of emitter
 
@@ -48,11 +49,19 @@ pub type Template { runs: List<List<Piece>> }
 const blanks = ascii_set(" \t")
 
 fn Template.parse(texts: [Str]) -> Template {
-  var runs = List<List<Piece>>(), is_in_margin = false
+  var runs = List<List<Piece>>(), is_in_margin = false, is_in_gap = false
   for index, whole in texts {
     var run = List<Piece>(), rest: Str = whole
     is_last = index == texts.size - 1
     has_line_break = whole.has('\n')
+
+    if is_in_gap { run.push(:end_margin) }
+    is_in_gap =
+      index > 0 and not is_last and not whole.is_empty() and whole.skip(0, blanks) == whole.size
+    if is_in_gap {
+      run.push(:begin_margin(whole))
+      rest = ""
+    }
 
     if is_in_margin and (has_line_break or is_last) {
       line_end = rest.find_or_end('\n')
