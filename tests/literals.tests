@@ -39,6 +39,20 @@ test "a margin is kept for text that follows an empty interpolation" {
   expect render("{start}y\nz") == "if x:\n\t  y\nz"
 }
 
+test "a margin that holds nothing comes before a later margin" {
+  expect render("{code("all:\n\t{Fragment()}")}{code(" {"echo hi"}\n")}") == "all:\n\t echo hi\n"
+
+  tab = code("\t{Fragment()}")
+  two_lines = code("{tab}{code("  {"x\ny"}")}")
+  expect render(two_lines) == "\t  x\n  y"
+  expect render(indent(two_lines)) == "    \t  x\n      y"
+  expect render("{tab}{code("  {Fragment()}")}x") == "\t  x"
+}
+
+test "a margin that holds nothing comes before a later indent" {
+  expect render("{code("\t{Fragment()}")}{indent("x")}") == "\t    x"
+}
+
 test "spaces that start a literal are plain text in the middle of a line" {
   tail = code(" + {code("b\nc")}")
   expect render("a{tail}") == "a + b\nc"
