@@ -1,5 +1,6 @@
 // Checks the indentation of every line of random layouts. The model first splits the text into
-// lines, and then has each indent and margin shift the lines that start inside it.
+// lines, and then has each indent and margin shift the lines that start inside it. Some margins are
+// tabs, so that their order shows.
 
 import emitter { Emitter, Fragment, code, declare, indent, or_else, scope, text, verbatim }
 import random
@@ -10,10 +11,15 @@ type Part =
   | verbatim_text(Text)
   | name
   | indented(List<Part>)
-  | in_margin(List<Part>)
+  | in_margin(Margin, List<Part>)
   | in_section(List<Part>)
   | with_fallback(body: List<Part>, fallback: List<Part>)
   | literal(Literal, List<Part>, List<Part>)
+
+table Margin | text: Str {
+  space      | " "
+  tab        | "\t"
+}
 
 // Literals with two interpolations. Any of them may come at the start of a line or in the middle.
 type Literal = spaced | spaced_twice | spaced_in_margin | two_lines | text_first | text_last
@@ -21,8 +27,8 @@ type Literal = spaced | spaced_twice | spaced_in_margin | two_lines | text_first
 fn Literal.fragment(self, a: Fragment, b: Fragment) -> Fragment {
   match self {
     :spaced => "{a} {b}"
-    :spaced_twice => "{a} {b} {a} "
-    :spaced_in_margin => " {a} {b}a"
+    :spaced_twice => "{a} {b}\t{a} "
+    :spaced_in_margin => "\t{a} {b}a"
     :two_lines => " {a} {b}\n{a} {b}\n {a}"
     :text_first => "{a}a {b}"
     :text_last => "{a} a{b}"
@@ -31,14 +37,14 @@ fn Literal.fragment(self, a: Fragment, b: Fragment) -> Fragment {
 
 // What the literal means, by the rules in README.md.
 fn Literal.parts(self, a: List<Part>, b: List<Part>) -> List<Part> {
-  spaced = a + [Part.in_margin(b)]
+  spaced = a + [Part.in_margin(:space, b)]
   match self {
     :spaced => spaced
-    :spaced_twice => spaced + [Part.in_margin(a), :plain_text(" ")]
-    :spaced_in_margin => [:in_margin(spaced + [Part.plain_text("a")])]
+    :spaced_twice => spaced + [Part.in_margin(:tab, a), :plain_text(" ")]
+    :spaced_in_margin => [:in_margin(:tab, spaced + [Part.plain_text("a")])]
     :two_lines => {
       line_break = Part.plain_text("\n")
-      [Part.in_margin(spaced), line_break] + spaced + [line_break, :in_margin(a)]
+      [Part.in_margin(:space, spaced), line_break] + spaced + [line_break, :in_margin(:space, a)]
     }
     :text_first => a + [Part.plain_text("a ")] + b
     :text_last => a + [Part.plain_text(" a")] + b
@@ -57,7 +63,8 @@ fn random_parts(edit rng: random.Rng, depth: Int) -> List<Part> {
       3..=5 => :verbatim_text(snippets[rng.below(snippets.size)])
       6 => :name
       7..=8 => :indented(random_parts(edit rng, depth + 1))
-      9..=10 => :in_margin(random_parts(edit rng, depth + 1))
+      9 => :in_margin(:space, random_parts(edit rng, depth + 1))
+      10 => :in_margin(:tab, random_parts(edit rng, depth + 1))
       11..=12 =>
         :with_fallback(random_parts(edit rng, depth + 1), random_parts(edit rng, depth + 1))
       13..=14 => :literal(
@@ -80,7 +87,8 @@ fn fragment_of(parts: [Part], edit out: Emitter) -> Fragment {
       :verbatim_text(content) => verbatim(content)
       :name => scope(declare(out.symbol("x")))
       :indented(inner) => indent(fragment_of(inner, edit out))
-      :in_margin(inner) => code(" {fragment_of(inner, edit out)}")
+      :in_margin(:space, inner) => code(" {fragment_of(inner, edit out)}")
+      :in_margin(:tab, inner) => code("\t{fragment_of(inner, edit out)}")
       :in_section(inner) => {
         section = out.section("part")
         content = fragment_of(inner, edit out)
@@ -99,15 +107,13 @@ fn fragment_of(parts: [Part], edit out: Emitter) -> Fragment {
 
 data Line {
   follows_verbatim: Bool,  // Whether the line break before it is in verbatim text.
-  indentation: Text = "",
-  margins: Text = "",  // Those that were written on this line, before its content.
+  indentation: Text = "",  // Its margins and indents, in the order that they began.
   content: Text = "",
 }
 
 fn Line.text(self) -> Text {
-  if @follows_verbatim { return @margins + @content }
   is_empty = @content.is_empty() or @content[0] is '\n' | '\r'
-  if is_empty { @content } else { @indentation + @margins + @content }
+  if is_empty and not @follows_verbatim { @content } else { @indentation + @content }
 }
 
 fn lay_out(parts: [Part], edit page: List<Line>) {
@@ -119,14 +125,17 @@ fn lay_out(parts: [Part], edit page: List<Line>) {
       :verbatim_text(content) => add_content(edit page, content, is_verbatim: true)
       :name => add_content(edit page, "x", is_verbatim: false)
       :indented(inner) => {
+        earlier = page[current].indentation.size
         lay_out(inner, edit page)
-        shift(edit page, if has_started { current + 1 } else { current }, "    ")
+        if not has_started { page[current].shift("    ", after: earlier) }
+        for edit line in page[current + 1..] { line.shift("    ") }
       }
-      :in_margin(inner) if has_started => lay_out([Part.plain_text(" ")] + inner, edit page)
-      :in_margin(inner) => {
-        page[current].margins.add(" ")
+      :in_margin(margin, inner) if has_started =>
+        lay_out([Part.plain_text(margin.text)] + inner, edit page)
+      :in_margin(margin, inner) => {
+        page[current].indentation.add(margin.text)
         lay_out(inner, edit page)
-        shift(edit page, current + 1, " ")
+        for edit line in page[current + 1..] { line.shift(margin.text) }
       }
       :in_section(inner) => lay_out(inner, edit page)
       :with_fallback(body, fallback) => {
@@ -151,11 +160,10 @@ fn add_content(edit page: List<Line>, content: Str, is_verbatim: Bool) {
   }
 }
 
-// Indents the lines from `first` on that have started.
-fn shift(edit page: List<Line>, first: Int, spaces: Str) {
-  for edit line in page[first..] {
-    if not line.content.is_empty() { line.indentation.add(spaces) }
-  }
+// Indents the line if it has started. The first `after` characters of its indentation began
+// earlier.
+fn Line.shift(edit self, spaces: Str, after: Int = 0) {
+  if not @content.is_empty() and not @follows_verbatim { @indentation.insert(after, spaces) }
 }
 
 fn check_layout(seed: u64) {
