@@ -20,6 +20,7 @@
 13. If any file has a mistake, I get an error that tells me its module, and no text for any file.
 14. A blank body gets its fallback.
 15. A body that isn't blank comes out just as it would by itself.
+16. The spaces and tabs that I write at the start of a line come out in my order.
 
 ## Other rules
 - A global that's used anywhere in a file keeps every generated name in that file from having its spelling.
@@ -46,6 +47,7 @@
 - For another file's symbol, `name_of` gives its alias if this file imports it, or its declared name if this file only writes it as a member.
 - A module name may be any text, even an empty one, and two are the same only if they're spelled exactly alike.
 - A literal's margin that starts the line after verbatim text's line break counts as spaces that I wrote. It stays even if the rest of that line is empty, and the later lines of its interpolation still get it.
+- A margin that holds nothing is still written before what follows it on its line. An indent that holds nothing adds nothing.
 - An empty line is never indented, and no line break is added at the end of the output.
 - The language's `indentation` never keeps a body from being blank, whatever it's made of. A symbol's name always does, even if it's all spaces.
 - If a file has imports, a fallback that depends on them is written only after a render without it shows that the format makes them blank. A mistake in that render is an error, so nothing else may need that fallback's declarations.

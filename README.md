@@ -61,7 +61,7 @@ Where a `Fragment` is expected, a string literal is one, and `code("…")` makes
 | `imports()` | Where the imports go, if not at the top |
 | `global(name)`, `raw(s, declares: […], uses: […])` | Names in your own text, which generated names then avoid |
 
-**Spaces or tabs between two interpolations are a margin for the second, if they start a line of the output,** as if they and it were a literal of their own. So `"if x:\n{comment}    {body}"` indents all of the body, if the comment is empty or ends in a line break. They stay plain text in the middle of a line, as after the comment `y;`, or if any other text is with them, as in `"{comment}    return {value}"`. Then the interpolation's later lines don't get them.
+**Spaces or tabs between two interpolations are a margin for the second, if they start a line of the output,** as if they and it were a literal of their own. So `"if x:\n{comment}    {body}"` indents all of the body, if the comment is empty or ends in a line break. They stay plain text in the middle of a line, as after the comment `y;`, or if any other text is with them, as in `"{comment}    return {value}"`. Then the interpolation's later lines don't get them. A line's margins and indents come out in the order that they began, even if a margin holds nothing.
 
 **Text is never parsed.** A name that you write as plain text, such as `print`, is safe from capture only if you reserve it or write it with `global` or `raw`.
 

@@ -147,7 +147,7 @@ fn write(
     is_verbatim_kept(result, pieces, names, sources, import_text)
   }
 
-  var writer = Writer.new()
+  var writer = Writer.new(language.indentation)
   if not pieces.any(piece => piece is :imports) {
     writer.write(import_text)
     writer.end_line()
@@ -177,7 +177,7 @@ fn write(
         writer.write(name)
       }
       :imports => writer.write(import_text)
-      :begin_indent => writer.begin_indent(language.indentation)
+      :begin_indent => writer.begin_indent()
       :end_indent => writer.end_indent()
       :begin_margin(margin) => writer.begin_margin(margin)
       :end_margin => writer.end_margin()

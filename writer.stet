@@ -6,17 +6,20 @@ part proofs/writer
 //
 // It holds bytes, since JavaScript copies a whole Text that's read after it grew.
 pub type Writer {
+  step: Text,  // What each indent adds.
   pub readonly output: List<u8> = [],
-  indentation: List<u8> = [],
-  open_indents: List<OpenIndent> = [],
-  owed_margins: Text = "",  // Margins that ended while their line was still empty.
+  indentation: List<u8> = [],    // The indents and margins that are open.
+  open_starts: List<Size> = [],  // Where each of those starts in `indentation`.
+
+  // An empty line is due the part of `indentation` that began before it, and then what has begun
+  // since. A margin is due even if it has ended, and an indent only while it's open.
+  inherited_size: Size = 0,
+  new_margins: List<u8> = [],
+  new_indents: List<Size> = [],  // Where each goes in `new_margins`.
 
   // Whether the last line break was in verbatim text, and only margins have been written since.
   is_after_verbatim_break: Bool = false,
 }
-
-// The sizes of the writer's fields when an indent or a margin began.
-type OpenIndent { output_size: Size, indentation_size: Size }
 
 pub spec fn is_blank(text: [u8]) -> Bool {
   every byte in text { byte is ' ' | '\t' }
@@ -36,7 +39,7 @@ pub spec fn continued(kept: [u8], more: [u8]) -> [u8] {
 }
 
 pub spec fn Writer.indents_with_blanks(self) -> Bool {
-  is_blank(@indentation) and is_blank(@owed_margins)
+  is_blank(@step) and is_blank(@indentation) and is_blank(@new_margins)
 }
 
 // Whether this writer has added `text` since it was `before`, and otherwise only indentation.
@@ -74,10 +77,10 @@ pub spec fn Writer.has_ended_with(self, before: Writer, text: [u8]) -> Bool {
     and (not before.indents_with_blanks() or unindented(@output[..at]) == unindented(before.output))
 }
 
-pub fn Writer.new() -> Writer {
-  claim result.output == "" and result.indents_with_blanks()
+pub fn Writer.new(step: Str) -> Writer {
+  claim result.output == "" and result.indents_with_blanks() == is_blank(step)
 
-  Writer {}
+  Writer { step }
 }
 
 pub fn Writer.write(edit self, text: Str) {
@@ -128,17 +131,36 @@ fn Writer.write_unsplit(edit self, text: Str) {
 
   first = text.get(0) else return
   if @is_at_line_start() and not @is_after_verbatim_break and first is not '\n' | '\r' {
+    @write_indentation()
     proof if @indents_with_blanks() {
-      indentation_is_dropped(@output, @indentation + @owed_margins)
+      indentation_is_dropped(old @output, @output[(old @output).size..])
     }
-
-    @output.extend(@indentation)
-    @output.extend(@owed_margins)
   }
 
-  @owed_margins.clear()
+  @inherited_size = @indentation.size
+  @new_margins.clear()
+  @new_indents.clear()
   @is_after_verbatim_break = false
   @output.extend(text)
+}
+
+// Writes the line's margins and indents, in the order that they began.
+fn Writer.write_indentation(edit self) {
+  claim (old @output).is_prefix_of(@output)
+  claim if @indents_with_blanks() { is_blank(@output[(old @output).size..]) }
+
+  @output.extend(@indentation[..@inherited_size])
+  var done = 0
+  for place in @new_indents {
+    invariant (old @output).is_prefix_of(@output)
+    invariant if @indents_with_blanks() { is_blank(@output[(old @output).size..]) }
+
+    @output.extend(@new_margins[done..place])
+    @output.extend(@step)
+    done = place
+  }
+
+  @output.extend(@new_margins[done..])
 }
 
 pub fn Writer.end_line(edit self) {
@@ -147,19 +169,21 @@ pub fn Writer.end_line(edit self) {
   if not @is_at_line_start() { @write("\n") }
 }
 
-pub fn Writer.begin_indent(edit self, step: Str) {
-  claim if is_blank(step) { @has_added(old self, "") }
+pub fn Writer.begin_indent(edit self) {
+  claim @has_added(old self, "")
   claim @has_gone_on(old self, "", false)
 
-  @open_indents.push(OpenIndent { output_size: @output.size, indentation_size: @indentation.size })
-  @indentation.extend(step)
+  @open_starts.push(@indentation.size)
+  @indentation.extend(@step)
+  @new_indents.push(@new_margins.size)
 }
 
 pub fn Writer.end_indent(edit self) {
   claim @has_added(old self, "")
   claim @has_gone_on(old self, "", false)
 
-  @indentation.truncate(@pop_indent().indentation_size)
+  @close_innermost()
+  _ = @new_indents.pop()  // It's empty if this indent began before the last write.
 }
 
 // A margin is an indent at the start of a line, and plain text anywhere else.
@@ -167,15 +191,16 @@ pub fn Writer.begin_margin(edit self, margin: Str) {
   claim if is_blank(margin) { @has_added(old self, margin) }
   claim if is_blank(margin) { @has_gone_on(old self, margin, false) }
 
+  @open_starts.push(@indentation.size)
   if @is_after_verbatim_break {
     // This line won't be indented, but the margin is the caller's own spaces, so it stays.
-    @begin_indent(margin)
+    @indentation.extend(margin)
     @output.extend(margin)
   } else if @is_at_line_start() {
-    @begin_indent(margin)
+    @indentation.extend(margin)
+    @new_margins.extend(margin)
   } else {
-    @write(margin)
-    @begin_indent("")
+    @write_unsplit(margin)
   }
 }
 
@@ -183,20 +208,17 @@ pub fn Writer.end_margin(edit self) {
   claim @has_added(old self, "")
   claim @has_gone_on(old self, "", false)
 
-  began = @pop_indent()
-  if @output.size == began.output_size {
-    @owed_margins.insert(0, @indentation[began.indentation_size..].utf8_lossy())
-  }
-
-  @indentation.truncate(began.indentation_size)
+  @close_innermost()
 }
 
 pub fn Writer.finish(take self) -> Text {
   @output.into_text() else panic("only whole texts are written")
 }
 
-fn Writer.pop_indent(edit self) -> OpenIndent {
-  @open_indents.pop() else panic("an indent ends only after it begins")
+fn Writer.close_innermost(edit self) {
+  start = @open_starts.pop() else panic("an indent ends only after it begins")
+  @indentation.truncate(start)
+  @inherited_size = min(@inherited_size, start)
 }
 
 fn Writer.is_at_line_start(self) -> Bool { @output.is_empty() or @output.ends_with("\n") }
