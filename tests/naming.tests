@@ -138,6 +138,40 @@ test "no other names are invented once the numbered ones run out" {
   expect names_for(List.filled(12, "ab"), language) fails :no_legal_name("ab")
 }
 
+test "a number is still free in one scope after a symbol of several has passed over it" {
+  var out = Emitter()
+  ten = join(List.filled_by(10, _ => declare(out.symbol("ab"))), " ")
+  [p, s, q, r] = List.filled_by(4, _ => declare(out.symbol("ab"))) else panic("there are four")
+  file = join([scope(ten), scope("{p} {s} {q} {r}"), scope("{ten} {s}")], "\n")
+  text = out.render(file, Language { legalize: two_letters }).text
+  [first, second, third] =
+    text.lines().map(line => line.split(' ').list()) else panic("it has three")
+  expect Set.of(second).size == 4 and Set.of(third).size == 11
+  expect third == first + [second[1]]
+}
+
+fn three_letters(spelling: Str) -> Text { ascii_identifier(spelling).first_bytes(3) }
+
+test "a search that skips free numbers comes back for them" {
+  preferred = "_2 _3 _4 _5 _6 _7 _8 _9 _11 _15 _23 _39 _71".split(' ').list()
+  text = names_for(preferred + List.filled<Str>(41, "abc"), Language { legalize: three_letters })
+  names = text.split(' ').list()
+  expect Set.of(names).size == 54 and names[..13] == preferred
+}
+
+fn with_three_digits(name: Str, number: Int) -> Text { "{name}_{number.zero_pad(3)}" }
+
+test "padded numbers give all their names, even if their last digits are cut off" {
+  language = Language { legalize: three_letters, numbered: with_three_digits }
+  expect names_for(List.filled(5, "abc"), language).starts_with("abc ab_ a_0 _00 ")
+
+  all: List<Text> =
+    ["abc", "ab_"] + List.filled_by(10, n => "a_{n}") + List.filled_by(100, n => "_{n.zero_pad(2)}")
+  names = names_for(List.filled(112, "abc"), language)
+  expect names.split(' ').map(name => copy name).sorted() == all.sorted()
+  expect names_for(List.filled(113, "abc"), language) fails :no_legal_name("abc")
+}
+
 fn with_one_of_three(name: Str, number: Int) -> Text { "{name}_{number % 3}" }
 
 test "a language whose numbered names repeat runs out of them" {
