@@ -21,6 +21,7 @@
 14. A blank body gets its fallback.
 15. A body that isn't blank comes out just as it would by itself.
 16. The spaces and tabs that I write at the start of a line come out in my order.
+17. I'm told that no name is left only when none is free within README.md's limit.
 
 ## Other rules
 - A global that's used anywhere in a file keeps every generated name in that file from having its spelling.
@@ -37,7 +38,8 @@
 - A symbol from an emitter with another name is a symbol like any other, and may be declared and used.
 - Emitters with the same name or none, and copies of one emitter, needn't be told apart. One's symbol or section may pass for another's with no error, as an exception to rule 6.
 - `ignoring_case` knows only ASCII, so `É` and `é` are two names unless the caller passes a `name_key` of their own.
-- Numbering invents no other names once the numbered ones run out. That's an error even if legal names remain.
+- A numbered name is what `legalize` makes of `numbered`, even if that cuts the number off, unless it's empty or the same as the name that was being numbered.
+- A name is free or not at its symbol's turn. Names that were given earlier aren't changed to make room.
 - Each render chooses its names afresh, so a symbol may have different names in two files that aren't rendered together.
 - An import that I spell out, and an import between my files, are two imports even if they ask for the same name. Mine is listed first. If they're rivals and name the same module, mine chooses its alias first.
 - A file may import a symbol that one file exports and others declare only in inner scopes.

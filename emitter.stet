@@ -24,6 +24,7 @@ part rules
 part mistakes
 part file_rules
 part fallback_rules
+part numbering_rules
 part proofs/sections
 part proofs/fallbacks
 part proofs/scopes
@@ -38,7 +39,7 @@ part proofs/joint_naming
 part proofs/files
 
 import type_parts { Nothing }
-import ./register { Holder, Name, Register, covers }
+import ./register { Holder, Name, Register, covers, is_held }
 import ./scope_set { Span }
 import ./writer { Writer, continues_in_parts, first_line, is_blank, starts_a_line, unindented }
 

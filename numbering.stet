@@ -4,6 +4,9 @@ part of emitter
 
 const first_number = 2
 
+// A symbol isn't refused until every number up to this has been tried. README.md promises it.
+const last_listed_number = 1000
+
 // A search tries this many numbers in a row before it starts to skip some.
 const single_steps = 8
 
@@ -12,7 +15,8 @@ const longest_step = 1 << 32
 
 type Numbering {
   avoided: Avoided,
-  series: Map<Text, Series> = Map(),  // By stem.
+  series: Map<Text, Series> = Map(),     // By stem.
+  lists: Map<Text, List<Name>> = Map(),  // What `list_names` gave for each stem.
 }
 
 // The keys that some symbol asked for, in each file.
@@ -31,6 +35,8 @@ type Grant { last_inside: Int, number: Int }
 
 // A scope that's inside no other begins a file.
 fn Numbering.new(scopes: [Scope]) -> Numbering {
+  claim result.lists.size == 0
+
   var avoided = Avoided {}
   for number, each in scopes {
     if number == avoided.file_of_scope.size {
@@ -55,10 +61,92 @@ fn Avoided.has(self, key: Str, spans: [Span]) -> Bool {
 
 // Returns false if the language has no name left. Requests have to come in the order of their
 // first scopes.
-//
+fn Numbering.grant(
+  edit self,
+  edit register: Register,
+  request: Request,
+  language: Language,
+) -> Bool {
+  proved require @has_true_lists(language)
+  claim @has_true_lists(language) and identical(register.reserved, old register.reserved)
+  claim if result {
+    has_one_more(register.holders, old register.holders, request.spans, language)
+  }
+
+  // However far the name is shortened, no number up to 1,000 gives it a free name.
+  claim result or every size: Int {
+    if request.first_choice.text.slice(0, size) is some(stem) {
+      has_no_free_name(stem, request.spans, old register, old @avoided, language)
+    }
+  }
+
+  if @grant_quickly(edit register, request, language) { return true }
+
+  // The quick search may have skipped a free name.
+  whole = request.first_choice.text
+  for size in reverse 0..whole.size + 1 {
+    invariant @has_true_lists(language)
+    invariant register.holders == old register.holders
+      and identical(register.reserved, old register.reserved)
+    invariant every tried in size..whole.size + 1 {
+      if whole.slice(0, tried) is some(stem) {
+        has_no_free_name(stem, request.spans, old register, @avoided, language)
+      }
+    }
+
+    stem = whole.slice(0, size) else continue
+    names = @lists.get_or_insert_by(stem, () => list_names(stem, language))
+    if grant_first_free(edit register, names, request.spans, @avoided) { return true }
+  }
+
+  false
+}
+
+fn grant_first_free(
+  edit register: Register,
+  names: [Name],
+  spans: [Span],
+  avoided: Avoided,
+) -> Bool {
+  claim identical(register.reserved, old register.reserved)
+  claim if result {
+    any name in names {
+      register.holders == old register.holders + [Holder { name, is_fixed: false, spans }]
+    }
+  } else {
+    register.holders == old register.holders
+      and every name in names { is_unavailable(name.key, spans, old register, avoided) }
+  }
+
+  for done, name in names {
+    invariant register.holders == old register.holders
+      and identical(register.reserved, old register.reserved)
+    invariant every earlier in names[..done] {
+      is_unavailable(earlier.key, spans, old register, avoided)
+    }
+
+    if not avoided.has(name.key, spans) and register.grant(name, spans) { return true }
+  }
+
+  false
+}
+
+// Returns a stem's numbered names up to the limit, without repeats.
+fn list_names(stem: Str, language: Language) -> List<Name> {
+  claim lists_names(result, stem, language)
+
+  var names = List<Name>(), keys = Set.of([language.legal_name(stem).key])
+  for number in first_number..last_listed_number + 1 {
+    name = language.legal_name(language.numbered(stem, number))
+    if not name.text.is_empty() and keys.add(name.key) { names.push(name) }
+  }
+
+  names
+}
+
 // A series runs out when `legalize` cuts its numbers off to keep within a length limit, and then a
 // shorter stem makes room. Many long names can shorten to one stem, so they share its series.
-fn Numbering.grant(
+fn Numbering.grant_quickly(
   edit self,
   edit register: Register,
   request: Request,
@@ -67,6 +155,8 @@ fn Numbering.grant(
   claim identical(register.reserved, old register.reserved)
   claim if result {
     has_one_more(register.holders, old register.holders, request.spans, language)
+  } else {
+    register.holders == old register.holders
   }
 
   var stem = request.first_choice.text
@@ -136,7 +226,7 @@ fn Series.name(self, number: Int, language: Language) -> Name {
 }
 
 // Whether a number's name has lost its last digit, so that it's also the name of the number that's
-// paired with it, as 10 is with 11. Those after it have no new names to give.
+// paired with it, as 10 is with 11. Those after it seldom have new names to give.
 fn Series.is_cut_off(self, number: Int, key: Str, language: Language) -> Bool {
   @name(number ^ 1, language).key == key
 }

@@ -93,7 +93,7 @@ pub spec fn covers(spans: [Span], scope: Int) -> Bool {
   any span in spans { span.first <= scope <= span.last }
 }
 
-spec fn is_held(holders: [Holder], key: Str, scope: Int) -> Bool {
+pub spec fn is_held(holders: [Holder], key: Str, scope: Int) -> Bool {
   any holder in holders { holder.name.key == key and covers(holder.spans, scope) }
 }
 

@@ -3,7 +3,7 @@
 
 import emitter {
   Emitter, Fragment, Import, Language, ascii_identifier, code, declare, declare_outside, imported,
-  imported_module_fixed, imports, indent, lines, mention, or_else, raw, scope, verbatim,
+  imported_module_fixed, imports, indent, join, lines, mention, or_else, raw, scope, verbatim,
 }
 import tasks
 
@@ -18,6 +18,10 @@ data TooCostly { shape: Text }
 fn format_imports(list: [Import]) -> Text { list.map(each => "use {each.alias}\n").join("") }
 
 fn write_no_imports(_list: [Import]) -> Text { "" }
+
+fn three_letters(spelling: Str) -> Text { ascii_identifier(spelling).first_bytes(3) }
+
+fn with_three_digits(name: Str, number: Int) -> Text { "{name}_{number.zero_pad(3)}" }
 
 fn eight_letters(spelling: Str) -> Text { ascii_identifier(spelling).first_bytes(8) }
 
@@ -142,5 +146,11 @@ fn main() {
 
   check("short names", ";", Language { legalize: eight_letters }, (edit out, edit file, index) => {
     file.add("{declare(out.symbol("v{(index / 2).zero_pad(7)}"))};")
+  })
+
+  padded = Language { legalize: three_letters, numbered: with_three_digits }
+  check("scopes that use up their names", " _99", padded, (edit out, edit file, index) => {
+    if index % 112 > 0 { return }
+    file.add(scope(join(List.filled_by(112, _ => declare(out.symbol("abc"))), " ")))
   })
 }
