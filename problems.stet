@@ -20,6 +20,7 @@ pub type Problem =
   | imports_placed_twice
   | duplicate_module(Text)
   | ambiguous_import(Text)
+  | circular_fallback
 
 // What's wrong with one of the files that are rendered together.
 pub data FileProblem { module: Text, problem: Problem }
@@ -44,6 +45,7 @@ Problem is Shown {
       :imports_placed_twice => "the file has more than one place for its imports"
       :duplicate_module(module) => "two files both have the module name `{module}`"
       :ambiguous_import(name) => "`{name}` can't be imported, since more than one file exports it"
+      :circular_fallback => "the imports get a fallback for being blank, and then aren't blank"
     }
   }
 }

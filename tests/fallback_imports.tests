@@ -4,7 +4,7 @@ import emitter {
   Emitter, FileProblem, Fragment, Import, Language, declare, global, imported, imports, member,
   or_else,
 }
-import ./helpers { file, texts_of }
+import ./helpers { file, python, texts_of }
 
 // What's in a module whose name starts with `near` needs no import, unless it has an alias.
 fn language() -> Language { Language { format_imports } }
@@ -50,8 +50,17 @@ test "imports that the format leaves blank get the fallback" {
   expect written("{header()}{get} {global("get")}") == "[use get_2 ]get_2 get"
 }
 
-test "a fallback for the imports still gets its own import" {
-  expect written(header("{imported("far", "get")};")) == "[get;use get ]"
+test "a fallback for the imports can't have the file's only import" {
+  whole = or_else(imports(), "{imported("far", "get")}()\n")
+  expect Emitter().render(whole, python()) fails :circular_fallback
+  expect texts_of(Emitter(), [file("a", "x"), file("b", whole)]) fails FileProblem {
+    module: "b",
+    problem: :circular_fallback,
+  }
+
+  with_put: Fragment = "{whole}{imported("far", "put")}"
+  expect Emitter().render(with_put, python()).text == "from far import put as put\nput"
+  expect texts_of(Emitter(), [file("a", with_put)]) == ["from far import put as put\nput"]
 }
 
 test "a place for imports in a fallback is used only if that's written" {
@@ -83,6 +92,28 @@ test "imports get their fallback if it's another file's fallback that makes them
   ]
 
   expect texts_of(out, files, language()) == ["[x ]x_2 get", "[none ]x x_2"]
+}
+
+fn python_unless_near(list: [Import]) -> Text {
+  list
+    .filter(each => not each.module.starts_with("near") or each.name != each.alias)
+    .map(each => "from {each.module} import {each.name else "*"} as {each.alias}\n")
+    .join("")
+}
+
+test "it's an error if another file's fallback keeps imports that have one from being blank" {
+  var out = Emitter()
+  x = out.symbol("x")
+  target = Language { ..python(), format_imports: python_unless_near }
+  rest: Fragment = "{declare(x)} {imported("near_too", "get")}"
+  a = file("a", "{header()}{x}")
+  expect texts_of(out, [file("near", "{header(global("x"))}{rest}"), a], target) fails FileProblem {
+    module: "a",
+    problem: :circular_fallback,
+  }
+
+  expect texts_of(out, [file("near", "[{global("x")}{imports()}]{rest}"), a], target)
+    == ["[x]x_2 get", "[from near import x_2 as x\n]x"]
 }
 
 test "a file that has imports can't rely on what their fallback declares" {
