@@ -77,9 +77,9 @@ pub fn Emitter.render(self, file: Fragment, language: Language) -> Output fails 
       or is_rightly_refused(problem, chosen(whole, writes_imports: false), language)
   }
 
+  // The fallbacks go by the imports that are really written.
   claim if succeeds {
-    is_rendering_of(result, chosen(whole, writes_imports: true), language)
-      or is_rendering_of(result, chosen(whole, writes_imports: false), language)
+    is_rendering_of(result, chosen(whole, result.writes_imports), language)
   }
 
   pieces = flatten(file, @contents)
@@ -115,7 +115,16 @@ fn render_pieces(pieces: [read Piece], language: Language) -> Output fails Probl
   // The search is much shorter if these two parts of the claim are proved by themselves.
   prove not has_mistake(pieces, [], language)
   prove if is_blank(language.indentation) {
-    is_written_out(output.text, pieces, [], output.names, Map(), "", language)
+    is_written_out(
+      output.text,
+      output.writes_imports,
+      pieces,
+      [],
+      output.names,
+      Map(),
+      "",
+      language,
+    )
   }
 
   output

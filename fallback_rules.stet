@@ -67,8 +67,11 @@ spec fn are_blank(pieces: [Piece], writes_imports: Bool) -> Bool {
 spec fn shows(piece: Piece, writes_imports: Bool) -> Bool {
   piece is :name(_) | :member(_)
     or (piece is :imports and writes_imports)
-    or (piece is :text(content) | :verbatim(content)
-      and any byte in content.bytes { byte is not ' ' | '\t' | '\r' | '\n' })
+    or (piece is :text(content) | :verbatim(content) and has_visible_byte(content))
+}
+
+spec fn has_visible_byte(text: [u8]) -> Bool {
+  any byte in text { byte is not ' ' | '\t' | '\r' | '\n' }
 }
 
 // Whether each fallback that's in these pieces begins and ends in them, along with its body.

@@ -10,6 +10,14 @@ spec fn are_chosen_from(written: [List<Piece>], wholes: [List<Piece>]) -> Bool {
   }
 }
 
+// Each file's fallbacks go by the imports that its output really has.
+spec fn are_chosen_for(outputs: [Output], written: [List<Piece>], wholes: [List<Piece>]) -> Bool {
+  opaque
+  written.size == wholes.size and outputs.size == wholes.size and every number, whole in wholes {
+    identical(written[number], chosen(whole, outputs[number].writes_imports))
+  }
+}
+
 // No file has a mistake, and the outputs keep all the rules below.
 spec fn are_renderings_of(
   outputs: [Output],
@@ -134,6 +142,7 @@ spec fn are_written_out(
   outputs.size == wholes.size and files.size == wholes.size and every number, output in outputs {
     is_written_out(
       output.text,
+      output.writes_imports,
       wholes[number],
       wholes,
       output.names,

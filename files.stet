@@ -34,7 +34,8 @@ pub fn Emitter.render_all(self, files: [File], language: Language) -> List<Outpu
 
   claim if succeeds {
     any written: List<List<Piece>> {
-      are_chosen_from(written, wholes) and are_renderings_of(result, files, written, language)
+      are_chosen_for(result, written, wholes)
+        and are_renderings_of(result, files, written, language)
     }
   }
 
@@ -212,7 +213,16 @@ fn Draft.finish(
 
   claim if succeeds { not lacks_a_name(pieces, old names, old sources) }
   claim if succeeds and is_blank(language.indentation) {
-    is_written_out(result.text, pieces, files, old names, old sources, module, language)
+    is_written_out(
+      result.text,
+      result.writes_imports,
+      pieces,
+      files,
+      old names,
+      old sources,
+      module,
+      language,
+    )
   }
 
   claim if fails problem {

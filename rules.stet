@@ -19,7 +19,16 @@ spec fn is_rendering_of(output: Output, pieces: [Piece], language: Language) -> 
     and is_nothing_captured(pieces, [], output.names, language)
     and are_spellings_kept(pieces, [], output.names, language)
     and (not is_blank(language.indentation)
-      or is_written_out(output.text, pieces, [], output.names, Map(), "", language))
+      or is_written_out(
+        output.text,
+        output.writes_imports,
+        pieces,
+        [],
+        output.names,
+        Map(),
+        "",
+        language,
+      ))
 }
 
 spec fn is_same_name(a: Str, b: Str, language: Language) -> Bool {
@@ -141,9 +150,10 @@ spec fn is_spelling_unavailable(
 
 // Apart from indentation, the text is the pieces' text, with each symbol's one name wherever it's
 // written, and with what the language made of the imports that are used. None of the indentation is
-// in or after verbatim text.
+// in or after verbatim text. `writes_imports` is whether the imports' text is more than blanks.
 spec fn is_written_out(
   text: Str,
+  writes_imports: Bool,
   pieces: [Piece],
   files: [List<Piece>],
   names: Map<Symbol, Text>,
@@ -155,6 +165,7 @@ spec fn is_written_out(
     any import_text: Text {
       lists_imports(used, pieces, files)
         and is_import_text(import_text, used, names, sources, importer, language)
+        and writes_imports == has_visible_byte(import_text)
         and unindented(text) == unindented(file_text(pieces, names, sources, import_text))
         and is_verbatim_kept(text, pieces, names, sources, import_text)
     }

@@ -43,6 +43,7 @@ spec fn is_finished(
     and (not is_blank(language.indentation)
       or is_written_out(
         output.text,
+        output.writes_imports,
         flat[number],
         flat,
         output.names,
