@@ -1,8 +1,7 @@
 # Notes
 
 ## Open questions about the spec
-1. Is an unfilled section an error if it's in a fallback that isn't written? For now it is, and so is a section inside itself, since rule 6 outranks rule 15.
-2. What if a body is blank apart from `imports()`, and only its fallback gives the imports something to write? Rules 5, 14 and 15 can't all hold then. For now the imports are judged without the fallbacks that depend on them. So they count as blank for every body around them, and both the fallback and its import are written.
+None.
 
 ## Rules that must always hold
 1. Each symbol has one name everywhere it appears in a file, and that name is legal and not reserved. The exception is a `member` that another file declares, which has the name that it's declared under.
@@ -22,6 +21,7 @@
 15. A body that isn't blank comes out just as it would by itself.
 16. The spaces and tabs that I write at the start of a line come out in my order.
 17. I'm told that no name is left only when none is free within README.md's limit.
+18. A fallback is never written beside a body that isn't blank, even a body of imports.
 
 ## Other rules
 - A global that's used anywhere in a file keeps every generated name in that file from having its spelling.
@@ -30,7 +30,7 @@
 - A symbol is in scope throughout its scope, even before its declaration. Putting declarations in the order that the target needs is the caller's job.
 - A symbol may be declared in several scopes, and has one name in all of them. Declaring it where it's already in scope is an error, and so is declaring an import.
 - A section may be placed more than once. One that contains itself is an error.
-- An unfilled section that's outside the rendered fragment is no error.
+- An unfilled section that's outside the rendered fragment is no error. One that's in a fallback that isn't written is an error, and so is a section inside itself there.
 - Imports are declared in the scope that holds `imports()`, and a second `imports()` in a file is an error.
 - Asking for one import with two aliases, whether preferred or fixed, or as both fixed and not, makes two symbols, and each is imported.
 - Raw text's `uses` finds an import under a fixed name, and never means one that may be renamed, since the text may mean a built-in of that spelling.

@@ -92,7 +92,8 @@ class Empty:
 - **A body is blank** if it writes nothing but spaces, tabs, carriage returns and line breaks. A comment or a symbol's name isn't blank. It's judged when you render, so it may hold sections that you fill later.
 - **A blank body is still written,** after its fallback, so its blanks and its `mention`s stay. The call makes no scope and adds no line break. It may be nested, and what an inner one writes counts toward the body around it.
 - **A fallback that isn't written** declares nothing, imports nothing and takes no name, and its references aren't checked. Its sections still have to be filled.
-- **`imports()` is blank** if the file has none, or your format makes only blanks of them. That's judged without the fallbacks that depend on it, so one that has the file's only import is written, and so is the import. If your format leaves imports blank there, the files are rendered again, and once more each time that the new fallbacks make another file's imports blank.
+- **`imports()` is blank** if the file has none, or your format makes only blanks of them. That's first judged without the fallbacks that depend on it. If your format leaves imports blank there, the files are rendered again, and once more each time that the new fallbacks make another file's imports blank.
+- **It's an error, `circular_fallback`, if the imports get a fallback for being blank and then aren't blank.** That happens if the fallback has the file's only import, or if a fallback, even another file's, renames something so that your format has an import to write. A fallback is never taken back, so you may get this error where some other choice of fallbacks would have worked. `render_all` names the module that has those imports.
 
 ## Several files
 `out.render_all(files, language)` renders a list of files that use each other's symbols, and returns an `Output` for each, in your order. This uses the `python` language from above:

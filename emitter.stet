@@ -75,6 +75,7 @@ pub fn Emitter.render(self, file: Fragment, language: Language) -> Output fails 
     has_section(whole)
       or is_rightly_refused(problem, chosen(whole, writes_imports: true), language)
       or is_rightly_refused(problem, chosen(whole, writes_imports: false), language)
+      or (problem is :circular_fallback and is_circular(whole, language))
   }
 
   // The fallbacks go by the imports that are really written.
@@ -92,7 +93,10 @@ pub fn Emitter.render(self, file: Fragment, language: Language) -> Output fails 
     if output.writes_imports { return output }
   }
 
-  render_pieces(choose_fallbacks(pieces, writes_imports: false), language)
+  written = choose_fallbacks(pieces, writes_imports: false)
+  output = render_pieces(written, language)
+  if output.writes_imports and has_fallback_for_imports(pieces, written) { fail :circular_fallback }
+  output
 }
 
 // Renders a file whose sections are filled in, and whose fallbacks are chosen.

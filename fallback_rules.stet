@@ -54,6 +54,19 @@ pub proof fn fallbacks_stay_whole(first: [Piece], second: [Piece]) {
   prove identical(paired(first, second), [Piece.begin_fallback] + (first + body))
 }
 
+// Whether a fallback is written if the imports are blank, and not otherwise.
+spec fn depends_on_imports(pieces: [Piece]) -> Bool {
+  not identical(chosen(pieces, writes_imports: true), chosen(pieces, writes_imports: false))
+}
+
+// Whether the file has such a fallback, and imports that aren't blank once it's written.
+spec fn is_circular(pieces: [Piece], language: Language) -> Bool {
+  depends_on_imports(pieces) and any output: Output {
+    output.writes_imports
+      and is_rendering_of(output, chosen(pieces, writes_imports: false), language)
+  }
+}
+
 // The expanded pieces of `or_else(body, fallback)`.
 spec fn paired(fallback: [Piece], body: [Piece]) -> [Piece] {
   [Piece.begin_fallback] + fallback + [Piece.begin_body] + body + [Piece.end_body]

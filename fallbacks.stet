@@ -52,6 +52,15 @@ fn Piece.is_blank(self, writes_imports: Bool) -> Bool {
 
 fn is_white_space(text: Str) -> Bool { text.bytes.all(byte => byte is ' ' | '\t' | '\r' | '\n') }
 
+// Whether one of the fallbacks that are `written` is there only because the imports count as blank.
+fn has_fallback_for_imports(pieces: [read Piece], written: [read Piece]) -> Bool {
+  proved require identical(written, chosen(pieces, writes_imports: false))
+  claim result == depends_on_imports(pieces)
+
+  proof blank_imports_only_add(pieces)
+  choose_fallbacks(pieces, writes_imports: true).size < written.size
+}
+
 // Whether the file has imports, and a fallback that depends on whether they come out blank. Only a
 // render can tell that, since it's up to the language's format, which needs their names.
 fn depends_on_import_text(pieces: [read Piece]) -> Bool {

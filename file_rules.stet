@@ -18,6 +18,28 @@ spec fn are_chosen_for(outputs: [Output], written: [List<Piece>], wholes: [List<
   }
 }
 
+// The module has a fallback for blank imports, and its imports aren't blank once that's written.
+spec fn is_circular_module(
+  module: Str,
+  files: [File],
+  written: [List<Piece>],
+  wholes: [List<Piece>],
+  language: Language,
+) -> Bool {
+  opaque
+  any outputs: List<Output> {
+    are_renderings_of(outputs, files, written, language) and any number, file in files {
+      file.module == module
+        and wholes.get(number) is some(whole)
+        and depends_on_imports(whole)
+        and written.get(number) is some(pieces)
+        and identical(pieces, chosen(whole, writes_imports: false))
+        and outputs.get(number) is some(output)
+        and output.writes_imports
+    }
+  }
+}
+
 // No file has a mistake, and the outputs keep all the rules below.
 spec fn are_renderings_of(
   outputs: [Output],

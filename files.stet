@@ -28,7 +28,10 @@ pub fn Emitter.render_all(self, files: [File], language: Language) -> List<Outpu
     is_named_twice(error.module, files)
       or (any number, file in files { file.module == error.module and has_section(wholes[number]) })
       or any written: List<List<Piece>> {
-        are_chosen_from(written, wholes) and is_rightly_blamed(error, files, written, language)
+        are_chosen_from(written, wholes)
+          and (is_rightly_blamed(error, files, written, language)
+            or (error.problem is :circular_fallback
+              and is_circular_module(error.module, files, written, wholes, language)))
       }
   }
 
@@ -57,9 +60,52 @@ pub fn Emitter.render_all(self, files: [File], language: Language) -> List<Outpu
     outputs = render_files(written, files, language)
     confirmed =
       List.filled_by(flat.size, file => writes_imports[file] and outputs[file].writes_imports)
-    if confirmed == writes_imports { return outputs }
+    if confirmed == writes_imports {
+      if find_circular(outputs, written, flat, writes_imports) is some(file) {
+        prove is_circular_module(files[file].module, files, written, flat, language)
+        fail files[file].blame(:circular_fallback)
+      }
+
+      return outputs
+    }
+
     writes_imports = confirmed
   }
+}
+
+// Returns a file that was given a fallback for blank imports, and then wrote some.
+fn find_circular(
+  outputs: [Output],
+  written: [List<read Piece>],
+  flat: [List<read Piece>],
+  writes_imports: [Bool],
+) -> Int? {
+  proved require outputs.size == flat.size
+    and written.size == flat.size
+    and writes_imports.size == flat.size
+  proved require every file, pieces in flat {
+    identical(written[file], chosen(pieces, writes_imports[file]))
+      and (outputs[file].writes_imports or not writes_imports[file])
+  }
+
+  claim if result is some(file) {
+    0 <= file < flat.size
+      and outputs[file].writes_imports
+      and not writes_imports[file]
+      and depends_on_imports(flat[file])
+  } else {
+    are_chosen_for(outputs, written, flat)
+  }
+
+  for file, output in outputs {
+    if output.writes_imports
+        and not writes_imports[file]
+        and has_fallback_for_imports(flat[file], written[file]) {
+      return file
+    }
+  }
+
+  none
 }
 
 // Renders files whose sections are filled in, and whose fallbacks are chosen.

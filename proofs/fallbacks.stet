@@ -149,15 +149,34 @@ proof fn choosing_adds_nothing(pieces: [Piece], writes_imports: Bool) {
   }
 }
 
+// Taking the imports to be blank can only add pieces, so counting them tells if it added any.
+proof fn blank_imports_only_add(pieces: [Piece]) {
+  spec shown = read_back(pieces, no_choice(), writes_imports: true)
+  spec blank = read_back(pieces, no_choice(), writes_imports: false)
+
+  claim is_possible(shown) and is_possible(blank)
+  claim shown.blank_bodies <= blank.blank_bodies
+    and shown.dropped_fallbacks >= blank.dropped_fallbacks
+  claim shown.kept.size < blank.kept.size or identical(shown.kept, blank.kept)
+
+  if pieces.size > 0 { blank_imports_only_add(pieces[1..]) }
+}
+
 proof fn plain_files_are_chosen(wholes: [List<Piece>]) {
   require every whole in wholes {
     every piece in whole { piece is not :begin_fallback | :begin_body | :end_body }
   }
 
   claim are_chosen_from(wholes, wholes)
+  claim every outputs: List<Output> {
+    outputs.size != wholes.size or are_chosen_for(outputs, wholes, wholes)
+  }
 
-  prove every whole in wholes { identical(whole, chosen(whole, false)) } by {
+  prove every whole in wholes {
+    identical(whole, chosen(whole, false)) and identical(whole, chosen(whole, true))
+  } by {
     only_fallbacks_are_left_out(whole, false)
+    only_fallbacks_are_left_out(whole, true)
   }
 }
 
