@@ -134,7 +134,7 @@ No other names are invented. **A symbol is refused with `no_legal_name` only if 
 
 ## What's proved and what's tested
 **Proved** of `render`, for any fragment, which is a list of pieces such as text, declarations and references. The claims are at the top of `render`, and their terms are in rules.stet, mistakes.stet, meaning.stet and fallback_rules.stet.
-- A blank body gets its fallback, and no other body does, however they're nested. Whether `imports()` counts as blank is only tested. The rules below don't apply to a fallback that isn't written, except that its sections are still checked.
+- A blank body gets its fallback, and no other body does, however they're nested. That includes `imports()`, which counts as blank exactly when the imports' text in the output is. The rules below don't apply to a fallback that isn't written, except that its sections are still checked.
 - Each declared symbol has one name. A fixed name, including an import's, is as you spelled it. Every name is legal and unreserved, apart from those in raw text.
 - Two symbols with one name are never in scope together, unless both names are fixed.
 - Looking a name up from where it's referred to finds the symbol that you meant. A `member` isn't looked up. No generated name captures a name that you list in `raw`'s `uses`, and nothing captures a `global`.
@@ -144,25 +144,25 @@ No other names are invented. **A symbol is refused with `no_legal_name` only if 
 - The imports' text is what your format makes of exactly the imported symbols that are used, each once and with its name as the alias.
 - From the first character of verbatim text up to the next line break outside verbatim text, the output is exactly your text, names and imports, with no indentation added.
 - Each of these is refused: an unfilled section or one inside itself, a reference that's out of scope or hidden by a fixed name, fixed names that clash, an illegal or reserved fixed name, a symbol that's declared where it's already in scope, a declared import, an undeclared `member`, `declare_outside` in no scope, and a second `imports()`.
-- A file with none of those mistakes can be refused only with `no_legal_name`, or with `no_import_format` in a language with no format for imports. It isn't proved that either is reported only when it should be, so a correct file isn't proved to render.
+- A file with none of those mistakes can be refused only with `circular_fallback`, with `no_legal_name`, or with `no_import_format` in a language with no format for imports. The first needs a fallback for blank imports, and imports that aren't blank once it's written. It isn't proved that the other two are reported only when they should be, so a correct file isn't proved to render.
 
 **Proved** of `render_all`, for any list of files. The claims are at the top of it, and their terms are in file_rules.stet too.
 - The rules above hold in each file, counting what it imports from the others as its imports, with two differences. A symbol may be renamed for a reason in another file that declares it too, and a `member` may be another file's symbol.
 - A symbol has one name in all the files that declare it.
 - A file imports from the others exactly the exports that it refers to or mentions and doesn't declare. Each such import has the exporter's module and the name that the symbol has there, and `format_imports_for` is told the file's own module. A `member` from another file is written with the name that it's declared under.
-- Two files with one module name are refused, and so is needing to import what several files export. An error names a module that has a mistake, unless it's `no_legal_name`, or `no_import_format` in a language with no format for imports.
+- Two files with one module name are refused, and so is needing to import what several files export. An error names a module that has a mistake or a circular fallback, unless it's `no_legal_name`, or `no_import_format` in a language with no format for imports.
 
-**Where the proofs stop.** They start from a fragment's pieces, and cover the calls that return, so they don't show that rendering ends or never panics. What they say of the output's text, including its imports, is proved only if `indentation` is spaces or tabs. That each scope's two ends match is checked at run time, and so is that another file's symbol has been given a name. Your `Language` is trusted: whatever `legalize` returns counts as legal, unless it's empty, and `name_key` says which names are the same. As with any Stet library, the proofs are checked with the package's own uses, and `stet doc PROVE-MORE.library` says how to rely on them in yours.
+**Proved** of the search for one symbol's numbered name, in the terms of numbering_rules.stet: it gives up only if no number from 2 to 1,000 gives a free name, however far the name is shortened. That it's given the right list of names that other symbols asked for, and that nothing else reports `no_legal_name`, is only tested.
+
+**Where the proofs stop.** They start from a fragment's pieces, and cover the calls that return, so they don't show that rendering ends or never panics. What they say of the output's text, including its imports and whether they're blank, is proved only if `indentation` is spaces or tabs. That each scope's two ends match is checked at run time, and so is that another file's symbol has been given a name. Your `Language` is trusted: whatever `legalize` returns counts as legal, unless it's empty, and `name_key` says which names are the same. As with any Stet library, the proofs are checked with the package's own uses, and `stet doc PROVE-MORE.library` says how to rely on them in yours.
 
 **Only tested:**
 - That literals, `scope`, `declare`, `or_else` and the other calls make the right pieces, and that each new symbol and section is distinct. Only three have claims: `raw` keeps each of its names, and `imported_fixed` and `imported_module_fixed` make a fixed symbol with the module, name and alias that you gave.
-- The spaces and tabs that each line starts with, and that indentation comes back after verbatim text.
-- That `no_legal_name` is reported only when the numbered names have run out, and `no_import_format` only when an import is used.
+- The spaces and tabs that each line starts with and their order, and that indentation comes back after verbatim text.
+- That `no_import_format` is reported only when an import is used, and that `circular_fallback` isn't reported where the imports aren't blank to begin with.
 - Which of two rivals is renamed, and how it's numbered. So it's also only tested that a file with sections or fallbacks comes out byte for byte as it would with their pieces written in place.
 - The order of the imports, which `Problem` is reported, and `name_of`.
 - That adding a file changes no other's text unless they declare a symbol in common, and that a list of one file gives the same text as `render`.
 - Which module `no_legal_name` and `no_import_format` are reported for.
 
-REVIEWS.md lists three known bugs in what's only tested. A tab and a space at the start of a line can change places, `imports()` can get a fallback when it isn't blank, and `no_legal_name` can come too soon.
-
-Thousands of random programs, in four languages, are checked against a brute-force model (tests/rules.tests). It looks each name up, writes the whole expected file, and says which errors would be true. The programs use every kind of declaration, reference, import and section, and fallbacks that are written and that aren't. Thousands of random lists of files are checked against a model that links them, and takes the turns for names by brute force (tests/projects.tests). Thousands of random layouts are checked against a model of each line's indentation and of which bodies are blank (tests/layout.tests). Layout and each error also have example tests. test/large.stet builds and renders 100,000 functions, nested scopes, nested fallbacks, aliases and more, test/crowds.stet renders 150 kinds of file in which thousands of symbols compete for names, and test/many_files.stet renders lists of up to 50,000 files. Each takes about a second or less when optimized, and fails if it goes over a limit on time or memory.
+Thousands of random programs, in four languages, are checked against a brute-force model (tests/rules.tests). It looks each name up, writes the whole expected file, and says which errors would be true. The programs use every kind of declaration, reference, import and section, and fallbacks that are written and that aren't. Thousands of random lists of files are checked against a model that links them, and takes the turns for names by brute force (tests/projects.tests). Thousands of random layouts are checked against a model of each line's indentation and of which bodies are blank (tests/layout.tests). Hundreds of random crowds are rendered until a symbol is refused, and then every numbered name is tried for it (tests/crowding.tests). Layout and each error also have example tests. test/large.stet builds and renders 100,000 functions, nested scopes, nested fallbacks, aliases and more, test/crowds.stet renders 150 kinds of file in which thousands of symbols compete for names, and test/many_files.stet renders lists of up to 50,000 files. Each takes about a second or less when optimized, and fails if it goes over a limit on time or memory. test/javascript.sh renders files of 40,000 parts as JavaScript, in fourteen shapes, each within a time limit.

@@ -1,5 +1,7 @@
 # Reviews
 
+The bugs in both reviews of 2027-01-06 have since been fixed. So have three of the gaps: spaces after an interpolation, a fallback with the only import, and the time for many empty margins.
+
 ## 2027-01-06, of f255587
 Tried, through a separate project that adds the package:
 - README.md's examples, which print what it shows.
