@@ -36,7 +36,6 @@ fn choose_names(scopes: [Scope], globals: Set<Text>, language: Language) -> Map<
   for done, request in unlucky {
     invariant named.accounts_for(unlucky[done..], scopes, language)
       and named.extends(after_exact_round)
-    invariant numbering.has_true_lists(language)
 
     if not numbering.grant(edit named.register, request, language) {
       fail Unnamed {

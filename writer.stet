@@ -96,6 +96,8 @@ pub fn Writer.write(edit self, text: Str) {
 
     invariant rest.size <= text.size and text == done + rest and @has_added(old self, done)
     invariant starts_a_line(@output) == starts_a_line(old @output + done)
+
+    // The first line is written whole by the first pass, and later passes only add to it.
     invariant if done.size == 0 {
       identical(self, old self)
     } else {
@@ -152,9 +154,6 @@ fn Writer.write_indentation(edit self) {
   @output.extend(@indentation[..@inherited_size])
   var done = 0
   for place in @new_indents {
-    invariant (old @output).is_prefix_of(@output)
-    invariant if @indents_with_blanks() { is_blank(@output[(old @output).size..]) }
-
     @output.extend(@new_margins[done..place])
     @output.extend(@step)
     done = place

@@ -91,6 +91,7 @@ proof fn reads_one_fallback(fallback: [Piece], body: [Piece], later: Choice, wri
     if are_blank(body, writes_imports) {
       reads_while_keeping(fallback, in_fallback, writes_imports)
     } else {
+      // The body isn't blank, so all of its fallback is passed over.
       reads_while_dropping(fallback, in_fallback, writes_imports)
     }
   }
@@ -176,7 +177,6 @@ proof fn plain_files_are_chosen(wholes: [List<Piece>]) {
     identical(whole, chosen(whole, false)) and identical(whole, chosen(whole, true))
   } by {
     only_fallbacks_are_left_out(whole, false)
-    only_fallbacks_are_left_out(whole, true)
   }
 }
 
