@@ -130,7 +130,7 @@ Two symbols compete for a name if one's scope is the other's or is inside it.
 
 With several files, each step goes through them in your order. A symbol that several declare takes its turn in the first, and needs a name that's free in each. If it's numbered, it avoids what was asked for in any of them. Rival imports from one of your modules go in the order that it declares them.
 
-No other names are invented. **A symbol is refused with `no_legal_name` only if no number from 2 to 1,000 gives it a free numbered name,** however far the name is shortened. Larger numbers are used too, but not all of them are tried, and other legal names may remain. With a limit of two characters, that happens to the twelfth symbol in a scope that wants `ab`.
+No other names are invented. **A symbol is refused with `no_legal_name` only if no number from 2 to 1,000 gives it a free numbered name,** however far the name is shortened. Larger numbers are used too, but not all of them are tried, and other legal names may remain. With a limit of two characters, the twelfth symbol in a scope that wants `ab` is refused.
 
 ## What's proved and what's tested
 **Proved** of `render`, for any fragment, which is a list of pieces such as text, declarations and references. The claims are at the top of `render`, and their terms are in rules.stet, mistakes.stet, meaning.stet and fallback_rules.stet.
