@@ -27,6 +27,13 @@ test "a body's blanks come after its fallback" {
   expect written("[{or_else(" \t\r\n", "pass")}]") == "[pass \t\r\n]"
 }
 
+test "a blank body's margin comes after its fallback, and an indent around both doesn't" {
+  nothing = Fragment()
+  expect written("class A:\n{or_else("    {nothing}", "    pass\n")}end")
+    == "class A:\n    pass\n    end"
+  expect written("class A:\n{indent(or_else(nothing, "pass\n"))}end") == "class A:\n    pass\nend"
+}
+
 test "no other character is a blank" {
   content = "{Char.of(u32(each(0..300))) else panic("it's a character")}"
   body = each(text(content), verbatim(content), raw(content), global(content))
@@ -90,6 +97,17 @@ test "a section in a body is judged by what it holds at each render" {
   expect written(whole, out) == "pass\n"
   out.append(fields, "x")
   expect written(whole, out) == "\nx"
+}
+
+test "a section is unfilled, and not blank, until something is appended to it" {
+  var out = Emitter()
+  fields = out.section("fields")
+  whole = or_else("{fields}", "pass")
+  expect written(whole, out) fails :unfilled_section("fields")
+  out.append(fields, Fragment())
+  expect written(whole, out) == "pass"
+  out.append(fields, "x = 0")
+  expect written(whole, out) == "x = 0"
 }
 
 test "a fallback's section has to be filled, even if it isn't written" {

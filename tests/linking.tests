@@ -1,6 +1,6 @@
 import emitter {
   Emitter, FileProblem, Import, Language, code, declare, declare_outside, global, imported,
-  imported_module, imports, join, mention, raw, scope,
+  imported_module, imports, join, mention, or_else, raw, scope,
 }
 import ./helpers { file, python, texts_of }
 
@@ -58,6 +58,24 @@ test "an import that's spelled out is sorted with the others, even if it names o
     from n import z as z_2
     z x_2 x y m z_2 b
     """
+}
+
+test "imports choose their aliases in one order, and are listed in another" {
+  var out = Emitter()
+  (x, y) = (out.symbol("x"), out.symbol("y"))
+  head = or_else(imports(), "# none\n")
+  m = file("m", "{head}{declare(y)} {declare(x)}")
+  user = file("user", "{head}{y} {x} {imported("m", "y")} {imported_module("m", "x")}")
+  expect texts_of(out, [m, user]) == [
+    "# none\ny x",
+    """
+      import m as x
+      from m import x as x_2
+      from m import y as y
+      from m import y as y_2
+      y_2 x_2 y x
+      """,
+  ]
 }
 
 test "a mention imports, and the alias avoids the importer's globals without moving the export" {

@@ -53,6 +53,11 @@ test "a margin that holds nothing comes before a later indent" {
   expect render("{code("\t{Fragment()}")}{indent("x")}") == "\t    x"
 }
 
+test "a line's margins and indents come out in the order that they began" {
+  nothing = Fragment()
+  expect render("{code("\t{nothing}")}{indent("{nothing}  {"x\ny"}")}", ">") == "\t>  x\n>  y"
+}
+
 test "spaces that start a literal are plain text in the middle of a line" {
   tail = code(" + {code("b\nc")}")
   expect render("a{tail}") == "a + b\nc"

@@ -17,6 +17,10 @@ test "a symbol keeps its spelling, or else is made legal or numbered" {
   expect names_for(["user-id", "2d", "", "naïve"]) == "user_id _2d _ na_ve"
 }
 
+test "a name that isn't ASCII becomes underscores" {
+  expect names_for(["名前", "住所"]) == "__ ___2"
+}
+
 test "a renamed symbol never takes the spelling that another prefers" {
   expect names_for(["x", "x", "x_2"]) == "x x_3 x_2"
   expect names_for(["a-b", "a_b"]) == "a_b_2 a_b"
@@ -53,6 +57,12 @@ test "scopes side by side use the same names" {
   })
 
   expect text_of(out, join(functions, " ")) == "(x x_2) (x x_2)"
+}
+
+test "scopes side by side may give two spellings one legal form" {
+  var out = Emitter()
+  (first, second) = (out.symbol("user-id"), out.symbol("user_id"))
+  expect text_of(out, "{scope(declare(first))} {scope(declare(second))}") == "user_id user_id"
 }
 
 test "a generated name gives way to a fixed one, inside it or outside" {
@@ -178,6 +188,14 @@ test "a language whose numbered names repeat runs out of them" {
   language = Language { numbered: with_one_of_three }
   expect names_for(List.filled(7, "x"), language) == "x x_2 x_0 x_1 _2 _0 _1"
   expect names_for(List.filled(8, "x"), language) fails :no_legal_name("x")
+}
+
+fn with_thousands(name: Str, number: Int) -> Text { "{name}_{number / 1000}" }
+
+test "the quick search tries every shortening before the full search tries any" {
+  language = Language { numbered: with_thousands }
+  expect names_for(List.filled(5, "x"), language) == "x x_0 _0 x_1 _1"
+  expect names_for(List.filled(6, "x"), language) fails :no_legal_name("x")
 }
 
 fn empty_unless_letters(spelling: Str) -> Text {

@@ -53,3 +53,12 @@ test "a literal's margin stays after verbatim text, even if it holds nothing" {
   expect render(indent("{start}{spaces}b\nc")) == "    a\n  b\n    c"
   expect render(indent("{start}{spaces}\nc")) == "    a\n  \n    c"
 }
+
+test "spaces between two interpolations stay after verbatim text, and are still a margin" {
+  expect render(indent("{verbatim("a\n")}  {"b\nc"}")) == "    a\n  b\n      c"
+}
+
+test "the first line of verbatim text is indented, unless the text holds the break before it" {
+  expect render(indent("s = '''\n{verbatim("a\nb")}'''")) == "    s = '''\n    a\nb'''"
+  expect render(indent("s = '''{verbatim("\na\nb")}'''")) == "    s = '''\na\nb'''"
+}
