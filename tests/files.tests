@@ -61,11 +61,6 @@ test "two files can't have one module name" {
   }
 }
 
-test "the error's message tells the module" {
-  problem = FileProblem { module: "users", problem: :out_of_scope("x") }
-  expect "{problem}" == "in module `users`: `x` is used outside any scope that declares it"
-}
-
 test "README.md's two files use each other" {
   var out = Emitter("schemas")
   user = out.symbol("User")

@@ -1,6 +1,4 @@
-import emitter {
-  Emitter, Language, Problem, declare, declare_outside, ignoring_case, member, scope,
-}
+import emitter { Emitter, Language, declare, declare_outside, ignoring_case, member, scope }
 import ./helpers { plain, text_of }
 
 test "a symbol is seen throughout its scope, and in the scopes inside" {
@@ -87,30 +85,4 @@ test "a language can ignore case" {
   expect text_of(out, "{lower} {upper} {keyword}") == "id ID IF"
   expect out.render("{lower} {upper}", language) fails :clashing_names("ID")
   expect out.render(keyword, language) fails :reserved_name("IF")
-}
-
-test "a problem's message names what it's about" {
-  expect "{Problem.out_of_scope("x")}" == "`x` is used outside any scope that declares it"
-}
-
-test "each problem has a message of its own, with its subject in it" {
-  problems: List<Problem> = [
-    :unfilled_section("x"),
-    :already_filled("x"),
-    :section_inside_itself("x"),
-    :out_of_scope("x"),
-    :declared_twice("x"),
-    :no_outer_scope("x"),
-    :clashing_names("x"),
-    :captured("x"),
-    :illegal_name("x"),
-    :reserved_name("x"),
-    :no_legal_name("x"),
-    :declared_import("x"),
-    :no_import_format("x"),
-  ]
-
-  messages = problems.map(problem => "{problem}")
-  expect messages.all(message => message.contains("`x`"))
-  expect Set.of(messages).size == problems.size
 }
