@@ -1,8 +1,9 @@
 // Renders crowds of symbols that compete for names, in every mix of layout, spelling and language.
 // Each has to take time and memory in proportion to its size, whichever names are already taken.
 
-import emitter { Emitter, Fragment, Language, ascii_identifier, declare, ignoring_case, scope }
+import emitter { Emitter, Fragment, Language, declare, ignoring_case, scope }
 import tasks
+import ../tests/languages { as_temporary, cut }
 
 const count = 25_000
 
@@ -57,7 +58,7 @@ fn Spellings.at(self, index: Int) -> Text {
 }
 
 fn Target.language(self) -> Language {
-  short = Language { legalize: eight_letters, name_key: ignoring_case }
+  short = Language { legalize: cut(_, 8), name_key: ignoring_case }
   match self {
     :plain => Language {}
     :caseless => Language { name_key: ignoring_case }
@@ -68,16 +69,12 @@ fn Target.language(self) -> Language {
   }
 }
 
-fn eight_letters(spelling: Str) -> Text { ascii_identifier(spelling).first_bytes(8) }
-
 fn within_eight_letters(name: Str, number: Int) -> Text {
   suffix = "{number}"
   name.first_bytes(max(8 - suffix.size, 0)) + suffix
 }
 
 fn with_prefix(name: Str, number: Int) -> Text { "n{number}_{name}" }
-
-fn as_temporary(_name: Str, number: Int) -> Text { "tmp{number}" }
 
 fn render(layout: Layout, spellings: Spellings, target: Target) {
   var out = Emitter()

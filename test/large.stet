@@ -2,10 +2,11 @@
 // what each one costs and how it ends.
 
 import emitter {
-  Emitter, Fragment, Import, Language, ascii_identifier, code, declare, declare_outside, imported,
+  Emitter, Fragment, Import, Language, code, declare, declare_outside, imported,
   imported_module_fixed, imports, indent, join, lines, mention, or_else, raw, scope, verbatim,
 }
 import tasks
+import ../tests/languages { cut, with_three_digits }
 
 const count = 100_000
 
@@ -18,12 +19,6 @@ data TooCostly { shape: Text }
 fn format_imports(list: [Import]) -> Text { list.map(each => "use {each.alias}\n").join("") }
 
 fn write_no_imports(_list: [Import]) -> Text { "" }
-
-fn three_letters(spelling: Str) -> Text { ascii_identifier(spelling).first_bytes(3) }
-
-fn with_three_digits(name: Str, number: Int) -> Text { "{name}_{number.zero_pad(3)}" }
-
-fn eight_letters(spelling: Str) -> Text { ascii_identifier(spelling).first_bytes(8) }
 
 // Each file is made in a task, as a server would make it, since some values cost more to edit
 // there.
@@ -144,11 +139,11 @@ fn main() {
     if index == last { file = "[{file}] {imported("http", "get")}" }
   })
 
-  check("short names", ";", Language { legalize: eight_letters }, (edit out, edit file, index) => {
+  check("short names", ";", Language { legalize: cut(_, 8) }, (edit out, edit file, index) => {
     file.add("{declare(out.symbol("v{(index / 2).zero_pad(7)}"))};")
   })
 
-  padded = Language { legalize: three_letters, numbered: with_three_digits }
+  padded = Language { legalize: cut(_, 3), numbered: with_three_digits }
   check("scopes that use up their names", " _99", padded, (edit out, edit file, index) => {
     if index % 112 > 0 { return }
     file.add(scope(join(List.filled_by(112, _ => declare(out.symbol("abc"))), " ")))

@@ -2,10 +2,11 @@
 // each list costs and what every file says.
 
 import emitter {
-  Emitter, File, Fragment, Import, Language, Symbol, code, declare, global, imported, imports, join,
-  member, or_else, scope,
+  Emitter, File, Fragment, Language, Symbol, code, declare, global, imported, imports, join, member,
+  or_else, scope,
 }
 import tasks
+import ../tests/languages { python }
 
 const count = 50_000
 
@@ -14,10 +15,6 @@ const limits = tasks.Limits { cpu: :total(30s), memory: 2 << 30 }
 
 data WrongText { shape: Text, file: Int }
 data TooCostly { shape: Text }
-
-fn format_imports(list: [Import]) -> Text {
-  list.map(each => "from {each.module} import {each.name else "*"} as {each.alias}\n").join("")
-}
 
 fn module_of(file: Int) -> Text { "m{file.zero_pad(6)}" }
 
@@ -44,7 +41,7 @@ fn check(
   expected: fn(Int) -> Text,
 ) {
   // Each file would have to pay for these if it had a copy of its own.
-  language = Language { format_imports, reserved: List.filled_by(10_000, at => "word{at}") }
+  language = Language { ..python(), reserved: List.filled_by(10_000, at => "word{at}") }
   start = Clock.monotonic()
   texts = tasks.isolated(limits, () => {
     var out = Emitter()

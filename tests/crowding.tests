@@ -1,10 +1,9 @@
 // Fills random scopes until a symbol is refused, in languages with very few names, and then tries
 // every numbered name for that symbol.
 
-import emitter {
-  Emitter, Fragment, Language, Output, Symbol, ascii_identifier, declare, join, scope,
-}
+import emitter { Emitter, Fragment, Language, Output, Symbol, declare, join, scope }
 import random
+import ./languages { cut }
 
 // The limit that README.md gives.
 const last_number = 1000
@@ -17,8 +16,6 @@ data Crowd {
   asked_for: List<Text>,  // By other symbols, in a scope apart.
   guests: List<Guest>,    // In the order of their turns. They all prefer `abcd`.
 }
-
-fn cut(spelling: Str, size: Int) -> Text { ascii_identifier(spelling).first_bytes(size) }
 
 fn padded(name: Str, number: Int, style: Int, digits: Int) -> Text {
   match style {

@@ -1,7 +1,8 @@
 // The target languages of the random programs. Each has the `Language` that the package is given,
 // and beside it the model's own account of that language.
 
-import emitter { Import, Language, ascii_identifier, ignoring_case }
+import emitter { Import, Language, ignoring_case }
+import ./languages { cut }
 
 pub type Dialect =
   | plain
@@ -14,7 +15,7 @@ pub fn Dialect.language(self) -> Language {
   match self {
     :plain => base
     :caseless => Language { ..base, reserved: ["IF", "X_4"], name_key: ignoring_case }
-    :short => Language { ..base, legalize: three_letters }
+    :short => Language { ..base, legalize: cut(_, 3) }
     :compact => Language { ..base, legalize: without_hyphens, numbered: with_digits }
   }
 }
@@ -22,8 +23,6 @@ pub fn Dialect.language(self) -> Language {
 fn format_imports(list: [Import]) -> Text {
   list.map(each => "{each.module}.{each.name else "*"}={each.alias};").join("")
 }
-
-fn three_letters(spelling: Str) -> Text { ascii_identifier(spelling).first_bytes(3) }
 
 fn without_hyphens(spelling: Str) -> Text { spelling.replace("-", "") }
 

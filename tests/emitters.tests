@@ -1,5 +1,6 @@
 import emitter { Emitter, declare }
-import ./helpers { plain, text_of }
+import ./helpers { text_of }
+import ./languages { plain }
 
 test "a symbol isn't taken for one like it from another emitter" {
   var a = Emitter("a"), b = Emitter("b")

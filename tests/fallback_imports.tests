@@ -4,14 +4,18 @@ import emitter {
   Emitter, FileProblem, Fragment, Import, Language, declare, global, imported, imports, member,
   or_else,
 }
-import ./helpers { file, python, texts_of }
+import ./helpers { file, texts_of }
+import ./languages { python, python_imports }
 
 // What's in a module whose name starts with `near` needs no import, unless it has an alias.
+fn is_needed(each: Import) -> Bool {
+  not each.module.starts_with("near") or each.name != each.alias
+}
+
 fn language() -> Language { Language { format_imports } }
 
 fn format_imports(list: [Import]) -> Text {
-  needed = list.filter(each => not each.module.starts_with("near") or each.name != each.alias)
-  needed.map(each => "use {each.alias}").join("") + " "
+  list.filter(is_needed).map(each => "use {each.alias}").join("") + " "
 }
 
 // Renders a file by itself, and checks that a list of one gives the same.
@@ -94,12 +98,7 @@ test "imports get their fallback if it's another file's fallback that makes them
   expect texts_of(out, files, language()) == ["[x ]x_2 get", "[none ]x x_2"]
 }
 
-fn python_unless_near(list: [Import]) -> Text {
-  list
-    .filter(each => not each.module.starts_with("near") or each.name != each.alias)
-    .map(each => "from {each.module} import {each.name else "*"} as {each.alias}\n")
-    .join("")
-}
+fn python_unless_near(list: [Import]) -> Text { python_imports(list.filter(is_needed)) }
 
 test "it's an error if another file's fallback keeps imports that have one from being blank" {
   var out = Emitter()

@@ -2,7 +2,8 @@ import emitter {
   Emitter, FileProblem, Fragment, Language, as_written, code, declare, global, imported, imports,
   indent, lines, member, mention, or_else, raw, scope, text, verbatim,
 }
-import ./helpers { file, python, texts_of }
+import ./helpers { file, texts_of }
+import ./languages { python }
 
 fn written(fragment: Fragment, out: Emitter = Emitter()) -> Text {
   out.render(fragment, python()).text

@@ -1,5 +1,6 @@
 import emitter { Emitter, File, FileProblem, code, declare, global, imported, imports, raw, scope }
-import ./helpers { file, python, texts_of }
+import ./helpers { file, texts_of }
+import ./languages { python }
 
 test "each file gets an output, in the order given" {
   var out = Emitter()

@@ -1,22 +1,12 @@
 // Imports under a fixed name of the caller's choice, in the language of README.md's example.
 
 import emitter {
-  Emitter, Fragment, Import, Language, code, declare, declare_outside, imported, imported_fixed,
-  imported_module, imported_module_fixed, mention, raw, scope,
+  Emitter, Fragment, code, declare, declare_outside, imported, imported_fixed, imported_module,
+  imported_module_fixed, mention, raw, scope,
 }
+import ./languages
 
-fn format_imports(list: [Import]) -> Text {
-  list
-    .map(each => match each.name {
-      some(name) => "from {each.module} import {name} as {each.alias}\n"
-      none => "import {each.module} as {each.alias}\n"
-    })
-    .join("")
-}
-
-fn python(out: Emitter, file: Fragment) -> Text {
-  out.render(file, Language { reserved: ["class", "def", "return"], format_imports }).text
-}
+fn python(out: Emitter, file: Fragment) -> Text { out.render(file, languages.python()).text }
 
 test "raw text can use a whole module, and a parameter gives way to it" {
   var out = Emitter()

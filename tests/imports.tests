@@ -2,7 +2,8 @@ import emitter {
   Emitter, Language, code, declare, declare_outside, imported, imported_fixed, imported_module,
   imports, member, mention, raw, scope,
 }
-import ./helpers { plain, text_of }
+import ./helpers { text_of }
+import ./languages { plain }
 
 test "what's used is imported once, in order, at the top" {
   _ = imported("fs", "unused")

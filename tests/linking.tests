@@ -2,7 +2,8 @@ import emitter {
   Emitter, FileProblem, Import, Language, code, declare, declare_outside, global, imported,
   imported_module, imports, join, mention, or_else, raw, scope,
 }
-import ./helpers { file, python, texts_of }
+import ./helpers { file, texts_of }
+import ./languages { python }
 
 test "files import what they use from each other, once, even in a circle" {
   var out = Emitter()

@@ -5,7 +5,8 @@ import emitter {
   Emitter, Fragment, code, declare, declare_outside, imported, indent, lines, or_else, scope, text,
   verbatim,
 }
-import ./helpers { file, python, render, text_of, texts_of }
+import ./helpers { file, render, text_of, texts_of }
+import ./languages { python }
 
 const count = 40_000
 

@@ -1,5 +1,6 @@
 import emitter { Emitter, FileProblem, declare, imported, member, mention, scope }
-import ./helpers { file, python, texts_of }
+import ./helpers { file, texts_of }
+import ./languages { python }
 
 test "a member has the name that it's declared under, in any scope of any file" {
   var out = Emitter()

@@ -1,7 +1,8 @@
 import emitter {
   Emitter, Fragment, Language, Symbol, ascii_identifier, declare, ignoring_case, join, scope,
 }
-import ./helpers { plain, text_of }
+import ./helpers { text_of }
+import ./languages { as_temporary, cut, plain, with_three_digits }
 
 // Declares a new symbol for each spelling, all in one scope, and returns their names.
 fn names_for(spellings: [Str], language: Language = plain()) -> Text {
@@ -104,10 +105,8 @@ test "a reserved word is reserved in any case if the language ignores it" {
   expect out.render(keyword, language) fails :reserved_name("select")
 }
 
-fn six_letters(spelling: Str) -> Text { ascii_identifier(spelling).first_bytes(6) }
-
 test "a name is shortened to fit its number within a length limit" {
-  language = Language { legalize: six_letters }
+  language = Language { legalize: cut(_, 6) }
   expect names_for(["counter1", "counter2", "counter3"], language) == "counte count_ coun_2"
 
   many = names_for(List.filled(1000, "counter"), language)
@@ -115,14 +114,12 @@ test "a name is shortened to fit its number within a length limit" {
 }
 
 test "a search past many taken numbers finds the first free one, up to the last that fits" {
-  language = Language { legalize: four_letters, name_key: ignoring_case }
+  language = Language { legalize: cut(_, 4), name_key: ignoring_case }
   taken: List<Str> = List.filled(each(1..150), "x")
 
   // `X` is the first of its spelling, so its search has to pass the names of all the others.
   expect names_for(taken + ["X"], language).lower_ascii() == names_for(taken + ["x"], language)
 }
-
-fn four_letters(spelling: Str) -> Text { ascii_identifier(spelling).first_bytes(4) }
 
 fn letters_only(spelling: Str) -> Text { spelling.bytes.filter(b => b.is_letter()).utf8_lossy() }
 
@@ -140,10 +137,8 @@ test "running out of names is an error" {
   expect names_for(["42"], language) fails :no_legal_name("42")
 }
 
-fn two_letters(spelling: Str) -> Text { ascii_identifier(spelling).first_bytes(2) }
-
 test "no other names are invented once the numbered ones run out" {
-  language = Language { legalize: two_letters }
+  language = Language { legalize: cut(_, 2) }
   expect names_for(List.filled(11, "ab"), language) == "ab a_ _2 _3 _4 _5 _6 _7 _8 _9 _1"
   expect names_for(List.filled(12, "ab"), language) fails :no_legal_name("ab")
 }
@@ -153,26 +148,22 @@ test "a number is still free in one scope after a symbol of several has passed o
   ten = join(List.filled_by(10, _ => declare(out.symbol("ab"))), " ")
   [p, s, q, r] = List.filled_by(4, _ => declare(out.symbol("ab"))) else panic("there are four")
   file = join([scope(ten), scope("{p} {s} {q} {r}"), scope("{ten} {s}")], "\n")
-  text = out.render(file, Language { legalize: two_letters }).text
+  text = out.render(file, Language { legalize: cut(_, 2) }).text
   [first, second, third] =
     text.lines().map(line => line.split(' ').list()) else panic("it has three")
   expect Set.of(second).size == 4 and Set.of(third).size == 11
   expect third == first + [second[1]]
 }
 
-fn three_letters(spelling: Str) -> Text { ascii_identifier(spelling).first_bytes(3) }
-
 test "a search that skips free numbers comes back for them" {
   preferred = "_2 _3 _4 _5 _6 _7 _8 _9 _11 _15 _23 _39 _71".split(' ').list()
-  text = names_for(preferred + List.filled<Str>(41, "abc"), Language { legalize: three_letters })
+  text = names_for(preferred + List.filled<Str>(41, "abc"), Language { legalize: cut(_, 3) })
   names = text.split(' ').list()
   expect Set.of(names).size == 54 and names[..13] == preferred
 }
 
-fn with_three_digits(name: Str, number: Int) -> Text { "{name}_{number.zero_pad(3)}" }
-
 test "padded numbers give all their names, even if their last digits are cut off" {
-  language = Language { legalize: three_letters, numbered: with_three_digits }
+  language = Language { legalize: cut(_, 3), numbered: with_three_digits }
   expect names_for(List.filled(5, "abc"), language).starts_with("abc ab_ a_0 _00 ")
 
   all: List<Text> =
@@ -239,8 +230,6 @@ test "many symbols can want one name, when each has a scope of its own and one t
 
   expect text_of(out, "{helpers}{scope(main)}").ends_with(" value_29999 value_30000")
 }
-
-fn as_temporary(_name: Str, number: Int) -> Text { "tmp{number}" }
 
 test "many spellings can have the same numbered names" {
   pairs = List.filled_by(20_000, at => "v{at / 2}")

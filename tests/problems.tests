@@ -1,7 +1,8 @@
 // The messages that errors are shown with.
 
 import emitter { Emitter, File, FileProblem, Problem, declare, imported, imports, or_else }
-import ./helpers { file, python }
+import ./helpers { file }
+import ./languages { python }
 
 const problems_about_x: List<Problem> = [
   :unfilled_section("x"),

@@ -1,5 +1,6 @@
 import emitter { Emitter, Language, declare, global, ignoring_case, raw, scope }
-import ./helpers { plain, text_of }
+import ./helpers { text_of }
+import ./languages { plain }
 
 test "a generated name avoids the names that raw text declares" {
   var out = Emitter()

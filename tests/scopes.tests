@@ -1,5 +1,6 @@
 import emitter { Emitter, Language, declare, declare_outside, ignoring_case, member, scope }
-import ./helpers { plain, text_of }
+import ./helpers { text_of }
+import ./languages { plain }
 
 test "a symbol is seen throughout its scope, and in the scopes inside" {
   var out = Emitter()

@@ -1,7 +1,6 @@
-import emitter {
-  Emitter, FileProblem, Language, ascii_identifier, declare, global, imported, scope,
-}
-import ./helpers { file, python, texts_of }
+import emitter { Emitter, FileProblem, Language, declare, global, imported, scope }
+import ./helpers { file, texts_of }
+import ./languages { cut, python }
 
 test "a shared symbol has one name, and takes its turn in the first file that declares it" {
   var out = Emitter()
@@ -63,11 +62,9 @@ test "a section that declares a symbol gives it one name in each file that place
   expect texts_of(out, files) == ["x x_2", "x_2"]
 }
 
-fn one_letter(spelling: Str) -> Text { ascii_identifier(spelling).first_bytes(1) }
-
 test "running out of names is the error of the first file that declares the symbol" {
   var out = Emitter()
-  language = Language { ..python(), legalize: one_letter }
+  language = Language { ..python(), legalize: cut(_, 1) }
   x = declare(out.symbol("x"))
   taken = file("b", "{x}{global("x")}{global("_")}")
   expect texts_of(out, [file("none", ""), file("a", x), taken], language) fails FileProblem {
