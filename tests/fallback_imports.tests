@@ -4,7 +4,7 @@ import emitter {
   Emitter, FileProblem, Fragment, Import, Language, declare, global, imported, imports, member,
   or_else,
 }
-import ./helpers { file, texts_of }
+import ./helpers { file, text_of, texts_of }
 import ./languages { python, python_imports }
 
 // What's in a module whose name starts with `near` needs no import, unless it has an alias.
@@ -19,8 +19,8 @@ fn format_imports(list: [Import]) -> Text {
 }
 
 // Renders a file by itself, and checks that a list of one gives the same.
-fn written(fragment: Fragment) -> Text {
-  text = Emitter().render(fragment, language()).text
+fn text_both_ways(fragment: Fragment) -> Text {
+  text = text_of(Emitter(), fragment, language())
   expect texts_of(Emitter(), [file("a", fragment)], language()) == [text]
   text
 }
@@ -30,28 +30,28 @@ fn header(fallback: Fragment = "none") -> Fragment { "[{or_else(imports(), fallb
 test "the place for imports is blank in a file that has none" {
   var out = Emitter()
   x = out.symbol("x")
-  expect written(header()) == "[none]"
-  expect written("{header()}{declare(x)} {x} {member(x)}") == "[none]x x x"
-  expect written("{header(declare(x))}{x}") == "[x]x"
+  expect text_both_ways(header()) == "[none]"
+  expect text_both_ways("{header()}{declare(x)} {x} {member(x)}") == "[none]x x x"
+  expect text_both_ways("{header(declare(x))}{x}") == "[x]x"
 }
 
 test "the place for imports isn't blank if it writes one" {
   get = imported("far", "get")
-  expect written("{header()}{get}") == "[use get ]get"
-  expect written("{header()}{member(get)}") == "[use get ]get"
-  expect written("{header("{imported("far", "put")}")}{get}") == "[use get ]get"
+  expect text_both_ways("{header()}{get}") == "[use get ]get"
+  expect text_both_ways("{header()}{member(get)}") == "[use get ]get"
+  expect text_both_ways("{header("{imported("far", "put")}")}{get}") == "[use get ]get"
 }
 
 test "an import in another fallback counts only if that's written" {
   get = imported("far", "get")
-  expect written("{header()}{or_else("", "{get}")}") == "[use get ]get"
-  expect written("{header()}{or_else("x", "{get}")}") == "[none]x"
+  expect text_both_ways("{header()}{or_else("", "{get}")}") == "[use get ]get"
+  expect text_both_ways("{header()}{or_else("x", "{get}")}") == "[none]x"
 }
 
 test "imports that the format leaves blank get the fallback" {
   get = imported("near", "get")
-  expect written("{header()}{get}") == "[none ]get"
-  expect written("{header()}{get} {global("get")}") == "[use get_2 ]get_2 get"
+  expect text_both_ways("{header()}{get}") == "[none ]get"
+  expect text_both_ways("{header()}{get} {global("get")}") == "[use get_2 ]get_2 get"
 }
 
 test "a fallback for the imports can't have the file's only import" {
@@ -69,8 +69,8 @@ test "a fallback for the imports can't have the file's only import" {
 
 test "a place for imports in a fallback is used only if that's written" {
   get = imported("far", "get")
-  expect written("{get}[{or_else(or_else("", imports()), "none")}]") == "get[use get ]"
-  expect written("{get}[{or_else("x", imports())}]") == "use get \nget[x]"
+  expect text_both_ways("{get}[{or_else(or_else("", imports()), "none")}]") == "get[use get ]"
+  expect text_both_ways("{get}[{or_else("x", imports())}]") == "use get \nget[x]"
 }
 
 test "each file's imports from the others count toward its own body" {

@@ -12,6 +12,8 @@ fn plain_imports(list: [Import]) -> Text {
   list.map(each => "use {each.module}.{each.name else "*"} as {each.alias}").join("\n")
 }
 
+pub fn two_spaces() -> Language { Language { indentation: "  " } }
+
 // The language of README.md's examples.
 pub fn python() -> Language {
   Language { reserved: ["class", "def", "return"], format_imports: python_imports }

@@ -1,11 +1,12 @@
-import emitter { Emitter, Fragment, ToFragment, code, indent, lines, verbatim }
-import ./helpers { render, text_of }
+import emitter { Emitter, Fragment, Language, ToFragment, code, indent, lines, verbatim }
+import ./helpers { text_of }
+import ./languages { two_spaces }
 
 test "a literal takes fragments, text and integers" {
   borrowed = "b"
   owned: Text = "c"
   count = 4
-  expect render("{code("a")} {borrowed} {owned} {count} \{}") == "a b c 4 \{}"
+  expect text_of(Emitter(), "{code("a")} {borrowed} {owned} {count} \{}") == "a b c 4 \{}"
 }
 
 test "each line of an interpolation gets the margin of the line that it's on" {
@@ -16,51 +17,54 @@ test "each line of an interpolation gets the margin of the line that it's on" {
     f()
     """)
 
-  expect render(function, "  ") == "def f():\n  if x:\n    y()\n\n  z()\nf()"
-  expect render("\t{function}", "  ").starts_with("\tdef f():\n\t  if x:\n\t    y()\n\n")
+  expect text_of(Emitter(), function, two_spaces()) == "def f():\n  if x:\n    y()\n\n  z()\nf()"
+  expect text_of(Emitter(), "\t{function}", two_spaces())
+    .starts_with("\tdef f():\n\t  if x:\n\t    y()\n\n")
 }
 
 test "a margin covers its whole line, and no other" {
   two = code("a\nb")
-  expect render("  f({two}, {two})\n{two}") == "  f(a\n  b, a\n  b)\na\nb"
-  expect render("  x\n {two}\n   {two}") == "  x\n a\n b\n   a\n   b"
+  expect text_of(Emitter(), "  f({two}, {two})\n{two}") == "  f(a\n  b, a\n  b)\na\nb"
+  expect text_of(Emitter(), "  x\n {two}\n   {two}") == "  x\n a\n b\n   a\n   b"
 }
 
 test "verbatim text gets no margin" {
-  expect render("  x = {verbatim("'a\nb'")}") == "  x = 'a\nb'"
+  expect text_of(Emitter(), "  x = {verbatim("'a\nb'")}") == "  x = 'a\nb'"
 }
 
 test "an empty interpolation leaves no spaces on an empty line" {
-  expect render("a\n  {Fragment()}\nb") == "a\n\nb"
+  expect text_of(Emitter(), "a\n  {Fragment()}\nb") == "a\n\nb"
 }
 
 test "a margin is kept for text that follows an empty interpolation" {
   start = code("if x:\n\t{code("  {Fragment()}")}")
-  expect render("{start}y\nz") == "if x:\n\t  y\nz"
+  expect text_of(Emitter(), "{start}y\nz") == "if x:\n\t  y\nz"
 }
 
 test "a margin that holds nothing comes before a later margin" {
-  expect render("{code("all:\n\t{Fragment()}")}{code(" {"echo hi"}\n")}") == "all:\n\t echo hi\n"
+  expect text_of(Emitter(), "{code("all:\n\t{Fragment()}")}{code(" {"echo hi"}\n")}")
+    == "all:\n\t echo hi\n"
 
   tab = code("\t{Fragment()}")
   two_lines = code("{tab}{code("  {"x\ny"}")}")
-  expect render(two_lines) == "\t  x\n  y"
-  expect render(indent(two_lines)) == "    \t  x\n      y"
-  expect render("{tab}{code("  {Fragment()}")}x") == "\t  x"
+  expect text_of(Emitter(), two_lines) == "\t  x\n  y"
+  expect text_of(Emitter(), indent(two_lines)) == "    \t  x\n      y"
+  expect text_of(Emitter(), "{tab}{code("  {Fragment()}")}x") == "\t  x"
 }
 
 test "a margin that holds nothing comes before a later indent" {
-  expect render("{code("\t{Fragment()}")}{indent("x")}") == "\t    x"
+  expect text_of(Emitter(), "{code("\t{Fragment()}")}{indent("x")}") == "\t    x"
 }
 
 test "a line's margins and indents come out in the order that they began" {
   nothing = Fragment()
-  expect render("{code("\t{nothing}")}{indent("{nothing}  {"x\ny"}")}", ">") == "\t>  x\n>  y"
+  whole = code("{code("\t{nothing}")}{indent("{nothing}  {"x\ny"}")}")
+  expect text_of(Emitter(), whole, Language { indentation: ">" }) == "\t>  x\n>  y"
 }
 
 test "spaces that start a literal are plain text in the middle of a line" {
   tail = code(" + {code("b\nc")}")
-  expect render("a{tail}") == "a + b\nc"
+  expect text_of(Emitter(), "a{tail}") == "a + b\nc"
 }
 
 test "spaces between two interpolations are a margin if they start a line" {
@@ -80,17 +84,17 @@ test "spaces between two interpolations are a margin if they start a line" {
 
 test "a margin between two interpolations covers only the second" {
   (nothing, first, second) = (Fragment(), code("p\n"), code("q\nr\n"))
-  expect render("  {first}\t{second}end") == "  p\n  \tq\n  \tr\n  end"
-  expect render("{nothing}  {first}  {second}") == "  p\n  q\n  r\n"
+  expect text_of(Emitter(), "  {first}\t{second}end") == "  p\n  \tq\n  \tr\n  end"
+  expect text_of(Emitter(), "{nothing}  {first}  {second}") == "  p\n  q\n  r\n"
 }
 
 test "a margin between two interpolations leaves no spaces on an empty line" {
   nothing = Fragment()
-  expect render("[\n{nothing}    {nothing}\n]") == "[\n\n]"
+  expect text_of(Emitter(), "[\n{nothing}    {nothing}\n]") == "[\n\n]"
 }
 
 test "spaces between two interpolations are plain text if there's other text with them" {
-  expect render("{Fragment()}  f({"a\nb"})") == "  f(a\nb)"
+  expect text_of(Emitter(), "{Fragment()}  f({"a\nb"})") == "  f(a\nb)"
 }
 
 type FieldType = number | list_of(FieldType)
@@ -105,5 +109,6 @@ FieldType is ToFragment {
 }
 
 test "a caller's own type can be interpolated" {
-  expect render("x: {FieldType.list_of(:list_of(:number))}") == "x: Array<Array<number>>"
+  expect text_of(Emitter(), "x: {FieldType.list_of(:list_of(:number))}")
+    == "x: Array<Array<number>>"
 }

@@ -5,15 +5,17 @@ import emitter {
   Emitter, Fragment, code, declare, declare_outside, imported, indent, lines, or_else, scope, text,
   verbatim,
 }
-import ./helpers { file, render, text_of, texts_of }
+import ./helpers { file, text_of, texts_of }
 import ./languages { python }
 
 const count = 40_000
 
 test "forty thousand plain lines render" {
   set_time_limit(30s)
-  output =
-    render(lines(List.filled_by(count, n => code("const value{n} = compute({n}, options);"))))
+  output = text_of(
+    Emitter(),
+    lines(List.filled_by(count, n => code("const value{n} = compute({n}, options);"))),
+  )
   expect output.size == 1_737_779
   expect output == List.filled_by(count, n => "const value{n} = compute({n}, options);").join("\n")
 }
