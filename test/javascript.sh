@@ -3,4 +3,4 @@
 # show. It runs in the package's folder.
 set -eu
 
-stet test --js tests/long_files.tests
+stet test --js test/shapes.tests

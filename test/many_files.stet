@@ -7,6 +7,7 @@ import emitter {
 }
 import tasks
 import ../tests/languages { python }
+import ./shapes { module_of, rival }
 
 const count = 50_000
 
@@ -16,12 +17,7 @@ const limits = tasks.Limits { cpu: :total(30s), memory: 2 << 30 }
 data WrongText { shape: Text, file: Int }
 data TooCostly { shape: Text }
 
-fn module_of(file: Int) -> Text { "m{file.zero_pad(6)}" }
-
-// The name that a symbol gets if it's at this index in a crowd that all prefer `item`.
-fn item(index: Int) -> Text {
-  if index == 0 { "item" } else { "item_{index + 1}" }
-}
+fn item(index: Int) -> Text { rival("item", index) }
 
 fn items(from: Int, size: Int) -> Text { List.filled_by(size, at => item(from + at)).join(" ") }
 

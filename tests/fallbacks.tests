@@ -81,14 +81,6 @@ test "fallbacks nest in bodies and in fallbacks" {
   expect text_of(Emitter(), or_else("x", "a{or_else(nothing, "b")}c")) == "x"
 }
 
-test "a hundred thousand nested bodies write at most one fallback" {
-  (start, expected) = each(("", "pass"), ("x", "x"))
-  var whole = text(start)
-  for _ in 0..100_000 { whole = or_else(whole, "pass") }
-  expect text_of(Emitter(), whole) == expected
-  expect texts_of(Emitter(), [file("a", whole)]) == [expected]
-}
-
 test "a section in a body is judged by what it holds at each render" {
   var out = Emitter()
   fields = out.section("fields")

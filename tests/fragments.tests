@@ -1,5 +1,4 @@
 import emitter { Emitter, Fragment, Language, indent, join, lines, text, verbatim }
-import tasks
 import ./helpers { text_of }
 import ./languages { two_spaces }
 
@@ -45,20 +44,4 @@ test "adding to a fragment doesn't change its copies" {
 
 test "any text comes out as it went in" (first: Text, second: Text) {
   expect text_of(Emitter(), join([text(first), verbatim(second)], Fragment.new())) == first + second
-}
-
-test "a fragment can be nested deeper than the stack allows" {
-  var sum = text("1")
-  for _ in 0..100_000 { sum = join([sum, text("1")], text("+")) }
-  expect text_of(Emitter(), sum).size == 200_001
-}
-
-test "a long fragment can be added to in a task, as it would be in a server's request" {
-  size = tasks.isolated(() => {
-    var file = Fragment()
-    for _ in 0..100_000 { file.add(text("x")) }
-    text_of(Emitter(), file).size
-  })
-
-  expect size == 100_000
 }

@@ -1,8 +1,6 @@
-import emitter {
-  Emitter, Fragment, Language, Symbol, ascii_identifier, declare, ignoring_case, join, scope,
-}
+import emitter { Emitter, Language, Symbol, ascii_identifier, declare, ignoring_case, join, scope }
 import ./helpers { text_of }
-import ./languages { as_temporary, cut, plain, with_three_digits }
+import ./languages { cut, plain, with_three_digits }
 
 // Declares a new symbol for each spelling, all in one scope, and returns their names.
 fn names_for(spellings: [Str], language: Language = plain()) -> Text {
@@ -201,40 +199,6 @@ test "empty text is never a name, even if legalize returns it" {
 
   nameless = declare(out.fixed_symbol(""))
   expect out.render(nameless, language) fails :illegal_name("")
-}
-
-test "many symbols can want one name, side by side or nested" {
-  var out = Emitter(), nest = Fragment()
-  for _ in 0..5000 { nest = scope("{declare(out.symbol("t"))} {nest}") }
-  expect text_of(out, nest).ends_with(" t_4999 t_5000 ")
-  expect names_for(List.filled(5000, "t")).ends_with(" t_4999 t_5000")
-}
-
-test "many symbols can want one name in two spellings, if the language ignores case" {
-  var out = Emitter(), file = Fragment()
-  for _ in 0..20_000 {
-    file.add(" {declare(out.symbol("id"))} {scope(declare(out.symbol("ID")))}")
-  }
-
-  language = Language { name_key: ignoring_case }
-  expect out.render(file, language).text.ends_with(" id_20000 ID_20001")
-}
-
-test "many symbols can want one name, when each has a scope of its own and one that they share" {
-  var out = Emitter(), helpers = Fragment(), main = Fragment()
-  for _ in 0..30_000 {
-    value = declare(out.symbol("value"))
-    helpers.add(scope(value))
-    main.add(" {value}")
-  }
-
-  expect text_of(out, "{helpers}{scope(main)}").ends_with(" value_29999 value_30000")
-}
-
-test "many spellings can have the same numbered names" {
-  pairs = List.filled_by(20_000, at => "v{at / 2}")
-  names = names_for(pairs.map(each => each[..]), Language { numbered: as_temporary })
-  expect names.ends_with(" v9998 tmp10000 v9999 tmp10001")
 }
 
 test "ascii_identifier makes any text legal, and leaves a legal name alone" (spelling: Text) {

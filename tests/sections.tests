@@ -1,5 +1,4 @@
 import emitter { Emitter, Fragment, code, indent }
-import tasks
 import ./helpers { text_of }
 
 test "a section takes the indentation of its place" {
@@ -25,17 +24,6 @@ test "a section can be added to" {
   out.append(list, "a")
   out.append(list, "b")
   expect text_of(out, "[{list}]") == "[ab]"
-}
-
-test "a long section can be added to in a task, as it would be in a server's request" {
-  size = tasks.isolated(() => {
-    var out = Emitter()
-    list = out.section("list")
-    for _ in 0..100_000 { out.append(list, "x") }
-    text_of(out, "{list}").size
-  })
-
-  expect size == 100_000
 }
 
 test "an unfilled section is an error until it's filled, even with nothing" {
