@@ -10,6 +10,7 @@ part fallbacks
 part symbols
 part raw_text
 part imports
+part import_order
 part language
 part problems
 part scopes

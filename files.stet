@@ -8,7 +8,7 @@ pub data File { module: Text, fragment: Fragment }
 // A file that's been checked, and is waiting for its names.
 type Draft {
   borrowed: Set<Symbol>,       // What it imports from the other files.
-  used_imports: List<Symbol>,  // Those, and the imports that the caller spelled out.
+  used_imports: List<Symbol>,  // Those and the imports that the caller spelled out, in alias order.
   scopes: List<Scope>,
   globals: Set<Text>,
 }
@@ -236,7 +236,7 @@ fn Draft.new(
   pieces = flat[file]
   spelled_out = gather_imports(pieces)
   borrowed = directory.borrowed_by(file, flat)
-  used_imports = directory.in_turn(spelled_out, borrowed, files)
+  used_imports = directory.merge_in_alias_order(spelled_out, borrowed, files)
   scopes = find_scopes(pieces, proof_only(flat), used_imports)
   proof mistakes_alike(scopes, pieces, flat, language)
   globals = check_scopes(scopes, language)
@@ -276,11 +276,7 @@ fn Draft.finish(
       or (problem is :no_import_format(_) and has_no_format(language))
   }
 
-  listed = @used_imports.sorted_by(symbol => {
-    each = symbol.to_import("", sources)
-    (each.module, each.name is not none, each.name else "")
-  })
-
+  listed = in_listing_order(@used_imports, sources)
   prove lists_imports(listed, pieces, files)
   import_text = format_imports(listed, names, sources, module, language)
   text = write(pieces, names, sources, import_text, language)

@@ -46,8 +46,7 @@ pub fn imports() -> Fragment { Fragment.of([:imports]) }
 // Refers to a symbol without writing it, as when raw text needs an import under a fixed name.
 pub fn mention(symbol: Symbol) -> Fragment { Fragment.of([:reference(symbol)]) }
 
-// Returns the imported symbols that are used. They're sorted, so that moving a use of one doesn't
-// change which gets an alias.
+// Returns the imports that the caller spelled out and used, in alias order.
 fn gather_imports(pieces: [read Piece]) -> List<Symbol> fails Problem {
   claim if succeeds { lists_imports(result, pieces, []) }
   claim fails == declares_an_import(pieces)
@@ -68,10 +67,7 @@ fn gather_imports(pieces: [read Piece]) -> List<Symbol> fails Problem {
     }
   }
 
-  used.into_list().sorted_by(symbol => {
-    each = symbol.to_import(symbol.identity.spelling, Map())
-    (each.module, each.name is not none, each.name else "", each.alias, symbol.identity.is_fixed)
-  })
+  in_alias_order(used)
 }
 
 fn format_imports(

@@ -116,30 +116,6 @@ fn Directory.borrowed_by(self, file: Int, flat: [List<read Piece>]) -> Set<Symbo
   borrowed
 }
 
-// Returns all of a file's imports, in the order that they choose their aliases. That can't depend
-// on the names that their modules give them, since those are being chosen too.
-fn Directory.in_turn(
-  self,
-  spelled_out: [Symbol],
-  borrowed: Set<Symbol>,
-  files: [File],
-) -> List<Symbol> {
-  claim every symbol: Symbol {
-    result.has(symbol) == (spelled_out.has(symbol) or borrowed.has(symbol))
-  }
-
-  claim if not has_duplicate(spelled_out)
-      and every symbol in spelled_out { not borrowed.has(symbol) } {
-    not has_duplicate(result)
-  }
-
-  (copy spelled_out + borrowed.keys()).sorted_by(symbol => {
-    if symbol.identity.origin is :imported(module, _) { return (module, -1) }
-    home = @homes[symbol]
-    (files[home.file].module, home.declaration.position)
-  })
-}
-
 // Returns the source of each symbol of another file that this one uses.
 fn Directory.sources_for(
   self,
