@@ -58,7 +58,8 @@ fn Draft.add_scopes(self, edit joined: List<Scope>, file: Int, language: Languag
   }
 }
 
-// Returns the globals as if raw text had declared them.
+// Returns a symbol for each use of a global. Like a name in raw text, it's fixed, and may be
+// illegal or reserved. Their spellings come from the scopes, since `globals` has only their keys.
 fn Draft.global_symbols(self, language: Language) -> List<Symbol> {
   proved require @is_whole(language)
   claim @lists_global_symbols(result, language)
@@ -72,7 +73,7 @@ fn Draft.global_symbols(self, language: Language) -> List<Symbol> {
       invariant @lists_globals_so_far(symbols, number, used[..done], language)
 
       if @globals.has(language.name_key(name)) {
-        symbols.push(Symbol.of(:raw_text(0), name, is_fixed: true))
+        symbols.push(Symbol.of(:raw_text(position: none), name, is_fixed: true))
       }
     }
   }

@@ -7,9 +7,11 @@ pub type Symbol { identity: Frozen<Identity> }
 
 data Identity { origin: Origin, spelling: Text, is_fixed: Bool }
 
+// A name that raw text declares has its position in the file, which tells it apart from another
+// that it may clash with. A global has no position, since all its uses mean one thing.
 type Origin =
   | made(Id)
-  | raw_text(Int)  // A name in raw text is told apart from others by its position in the file.
+  | raw_text(position: Int?)
   | imported(module: Text, name: Text?)
   | alias(file: Int, symbol: Symbol)  // Stands in for one file's import while names are chosen.
 
