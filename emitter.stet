@@ -17,6 +17,7 @@ part scopes
 part references
 part naming
 part numbering
+part drafts
 part files
 part linking
 part joint_naming
@@ -106,16 +107,11 @@ fn render_pieces(pieces: [read Piece], language: Language) -> Output fails Probl
   claim if fails problem { is_rightly_refused(problem, pieces, language) }
   claim if succeeds { is_rendering_of(result, pieces, language) }
 
-  used_imports = gather_imports(pieces)
-  scopes = find_scopes(pieces, proof_only([]), used_imports)
-  proof mistakes_alike(scopes, pieces, [], language)
-  proof declared_is_listed(scopes, pieces, [])
-  globals = check_scopes(scopes, language)
-  names = choose_names(scopes, globals, language) catch unnamed { fail unnamed.problem }
-  proof rules_are_kept(pieces, [], scopes, globals, names, language)
-  import_text = format_imports(used_imports, names, Map(), "", language)
-  text = write(pieces, names, Map(), import_text, language)
-  output = Output { text, names, writes_imports: not is_white_space(import_text) }
+  draft = Draft(pieces, proof_only([]), gather_imports(pieces), borrowed: Set(), language)
+  proof declared_is_listed(draft.scopes, pieces, [])
+  names = choose_names(draft.scopes, draft.globals, language) catch unnamed { fail unnamed.problem }
+  proof rules_are_kept(pieces, [], draft.scopes, draft.globals, names, language)
+  output = draft.finish(pieces, proof_only([]), names, sources: Map(), module: "", language)
 
   // The search is much shorter if these two parts of the claim are proved by themselves.
   prove not has_mistake(pieces, [], language)
@@ -144,72 +140,4 @@ pub fn Output.name_of(self, symbol: Symbol) -> Str? {
 fn Emitter.next_id(edit self) -> Id {
   @last_number += 1
   Id { emitter: @name, number: @last_number }
-}
-
-fn write(
-  pieces: [read Piece],
-  names: Map<Symbol, Text>,
-  sources: Map<Symbol, Source>,
-  import_text: Str,
-  language: Language,
-) -> Text fails Problem {
-  claim fails == lacks_a_name(pieces, names, sources)
-  claim if succeeds and is_blank(language.indentation) {
-    unindented(result) == unindented(file_text(pieces, names, sources, import_text))
-  }
-
-  claim if succeeds and is_blank(language.indentation) {
-    is_verbatim_kept(result, pieces, names, sources, import_text)
-  }
-
-  var writer = Writer.new(language.indentation)
-  if not pieces.any(piece => piece is :imports) {
-    writer.write(import_text)
-    writer.end_line()
-  }
-
-  for done, piece in pieces {
-    spec so_far =
-      header(pieces, import_text) + body_text(pieces[..done], names, sources, import_text)
-
-    invariant if is_blank(language.indentation) {
-      writer.indents_with_blanks() and unindented(writer.output) == unindented(so_far)
-    }
-
-    invariant if is_blank(language.indentation) {
-      keeps_verbatim(writer, pieces, done, names, sources, import_text)
-    }
-
-    spec before = writer
-    proof continues_in_parts([], so_far, piece_text(piece, names, sources, import_text))
-    match piece {
-      :text(content) => writer.write(content)
-      :verbatim(content) => writer.write_verbatim(content)
-      :member(symbol) if sources.get(symbol) is some(source) => writer.write(source.name)
-      :name(symbol) | :member(symbol) => {
-        // Only a `member` can get this far without having been declared.
-        name = names.get(symbol) else fail :out_of_scope(symbol.identity.spelling)
-        writer.write(name)
-      }
-      :imports => writer.write(import_text)
-      :begin_indent => writer.begin_indent()
-      :end_indent => writer.end_indent()
-      :begin_margin(margin) => writer.begin_margin(margin)
-      :end_margin => writer.end_margin()
-      :begin_scope | :end_scope | :declaration(_) | :outer_declaration(_) | :reference(_) => {}
-      :raw_declaration(_) | :raw_reference(_) | :global_reference(_) => {}
-      :nested(_) | :section(_) => panic("the pieces have been flattened")
-      :begin_fallback | :begin_body | :end_body => panic("the fallbacks have been chosen")
-    }
-
-    proof if is_blank(language.indentation) {
-      verbatim_stays_kept(before, writer, pieces, done, names, sources, import_text)
-    }
-  }
-
-  proof if is_blank(language.indentation) {
-    verbatim_ends_kept(writer, pieces, names, sources, import_text)
-  }
-
-  writer.finish()
 }

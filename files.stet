@@ -5,14 +5,6 @@ part of emitter
 // A file, and the name of its module.
 pub data File { module: Text, fragment: Fragment }
 
-// A file that's been checked, and is waiting for its names.
-type Draft {
-  borrowed: Set<Symbol>,       // What it imports from the other files.
-  used_imports: List<Symbol>,  // Those and the imports that the caller spelled out, in alias order.
-  scopes: List<Scope>,
-  globals: Set<Text>,
-}
-
 // Renders files together, and returns an output for each, in their order. A file imports what it
 // uses from the outermost scopes of the others, and a symbol that several declare has one name.
 pub fn Emitter.render_all(self, files: [File], language: Language) -> List<Output>
@@ -167,7 +159,7 @@ fn draft_all(
   for number, file in files {
     invariant drafts.size == number
 
-    draft = Draft(number, flat, files, directory, language) catch problem {
+    draft = directory.draft(number, flat, files, language) catch problem {
       fail file.blame(problem)
     }
 
@@ -222,65 +214,22 @@ fn finish_all(
   outputs
 }
 
-fn Draft.new(
+// Drafts one of the files, with what it imports from the others.
+fn Directory.draft(
+  self,
   file: Int,
   flat: [List<read Piece>],
   files: [File],
-  directory: Directory,
   language: Language,
 ) -> Draft fails Problem {
-  proved require directory.is_of(flat) and 0 <= file < flat.size
+  proved require @is_of(flat) and 0 <= file < flat.size
   claim if succeeds { result.is_of(flat[file], flat, language) }
   claim if fails { has_mistake(flat[file], flat, language) }
 
-  pieces = flat[file]
-  spelled_out = gather_imports(pieces)
-  borrowed = directory.borrowed_by(file, flat)
-  used_imports = directory.merge_in_alias_order(spelled_out, borrowed, files)
-  scopes = find_scopes(pieces, proof_only(flat), used_imports)
-  proof mistakes_alike(scopes, pieces, flat, language)
-  globals = check_scopes(scopes, language)
-  Draft { borrowed, used_imports, scopes, globals }
-}
-
-fn Draft.finish(
-  self,
-  pieces: [read Piece],
-  files: ProofOnly<List<List<Piece>>>,
-  take names: Map<Symbol, Text>,
-  take sources: Map<Symbol, Source>,
-  module: Str,
-  language: Language,
-) -> Output fails Problem {
-  proved require lists_imports(@used_imports, pieces, files)
-  claim if succeeds {
-    identical(result.names, old names) and identical(result.sources, old sources)
-  }
-
-  claim if succeeds { not lacks_a_name(pieces, old names, old sources) }
-  claim if succeeds and is_blank(language.indentation) {
-    is_written_out(
-      result.text,
-      result.writes_imports,
-      pieces,
-      files,
-      old names,
-      old sources,
-      module,
-      language,
-    )
-  }
-
-  claim if fails problem {
-    lacks_a_name(pieces, old names, old sources)
-      or (problem is :no_import_format(_) and has_no_format(language))
-  }
-
-  listed = in_listing_order(@used_imports, sources)
-  prove lists_imports(listed, pieces, files)
-  import_text = format_imports(listed, names, sources, module, language)
-  text = write(pieces, names, sources, import_text, language)
-  Output { text, names, sources, writes_imports: not is_white_space(import_text) }
+  spelled_out = gather_imports(flat[file])
+  borrowed = @borrowed_by(file, flat)
+  used_imports = @merge_in_alias_order(spelled_out, borrowed, files)
+  Draft(flat[file], proof_only(flat), used_imports, borrowed, language)
 }
 
 fn check_modules(files: [File]) fails FileProblem {
