@@ -7,6 +7,7 @@ part fragments
 part literals
 part sections
 part fallbacks
+part settling
 part symbols
 part raw_text
 part imports
@@ -85,20 +86,17 @@ pub fn Emitter.render(self, file: Fragment, language: Language) -> Output fails 
     is_rendering_of(result, chosen(whole, result.writes_imports), language)
   }
 
-  pieces = flatten(file, @contents)
-  proof choosing_adds_nothing(pieces, true)
-  proof choosing_adds_nothing(pieces, false)
-  if not has_fallback(pieces) { return render_pieces(pieces, language) }  // This saves a copy.
+  flat = [flatten(file, @contents)]
+  proof if not has_fallback(flat[0]) { only_fallbacks_are_left_out(flat[0], true) }
+  proof if not has_fallback(flat[0]) { only_fallbacks_are_left_out(flat[0], false) }
 
-  if depends_on_import_text(pieces) {
-    output = render_pieces(choose_fallbacks(pieces, writes_imports: true), language)
-    if output.writes_imports { return output }
+  var outputs = settle_fallbacks(flat, written => {
+    [render_pieces(written[0], language)]
+  }) catch Circular(_) {
+    fail :circular_fallback
   }
 
-  written = choose_fallbacks(pieces, writes_imports: false)
-  output = render_pieces(written, language)
-  if output.writes_imports and has_fallback_for_imports(pieces, written) { fail :circular_fallback }
-  output
+  outputs.remove(0)
 }
 
 // Renders a file whose sections are filled in, and whose fallbacks are chosen.

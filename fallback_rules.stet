@@ -55,13 +55,13 @@ pub proof fn fallbacks_stay_whole(first: [Piece], second: [Piece]) {
 }
 
 // Whether a fallback is written if the imports are blank, and not otherwise.
-spec fn depends_on_imports(pieces: [Piece]) -> Bool {
+spec fn has_fallback_for_imports(pieces: [Piece]) -> Bool {
   not identical(chosen(pieces, writes_imports: true), chosen(pieces, writes_imports: false))
 }
 
 // Whether the file has such a fallback, and imports that aren't blank once it's written.
 spec fn is_circular(pieces: [Piece], language: Language) -> Bool {
-  depends_on_imports(pieces) and any output: Output {
+  has_fallback_for_imports(pieces) and any output: Output {
     output.writes_imports
       and is_rendering_of(output, chosen(pieces, writes_imports: false), language)
   }

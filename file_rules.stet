@@ -31,7 +31,7 @@ spec fn is_circular_module(
     are_renderings_of(outputs, files, written, language) and any number, file in files {
       file.module == module
         and wholes.get(number) is some(whole)
-        and depends_on_imports(whole)
+        and has_fallback_for_imports(whole)
         and written.get(number) is some(pieces)
         and identical(pieces, chosen(whole, writes_imports: false))
         and outputs.get(number) is some(output)

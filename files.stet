@@ -38,66 +38,15 @@ pub fn Emitter.render_all(self, files: [File], language: Language) -> List<Outpu
   flat = @flatten_all(files)
   prove identical(flat, wholes)
 
-  // This saves a copy.
-  if not flat.any(has_fallback) {
-    proof plain_files_are_chosen(flat)
-    return render_files(flat, files, language)
-  }
+  proof if not flat.any(has_fallback) { plain_files_are_chosen(flat) }
 
-  // A file's imports are taken to write something until a render shows that they don't.
-  var writes_imports = flat.map(pieces => depends_on_import_text(pieces))
-  loop {
-    written = List.filled_by(flat.size, file => choose_fallbacks(flat[file], writes_imports[file]))
-    proof files_are_chosen(written, flat, writes_imports)
+  settle_fallbacks(flat, written => {
     outputs = render_files(written, files, language)
-    confirmed =
-      List.filled_by(flat.size, file => writes_imports[file] and outputs[file].writes_imports)
-    if confirmed == writes_imports {
-      if find_circular(outputs, written, flat, writes_imports) is some(file) {
-        prove is_circular_module(files[file].module, files, written, flat, language)
-        fail files[file].blame(:circular_fallback)
-      }
-
-      return outputs
-    }
-
-    writes_imports = confirmed
+    proof circular_modules_are_shown(outputs, files, written, flat, language)
+    outputs
+  }) catch Circular { file } {
+    fail files[file].blame(:circular_fallback)
   }
-}
-
-// Returns a file that was given a fallback for blank imports, and then wrote some.
-fn find_circular(
-  outputs: [Output],
-  written: [List<read Piece>],
-  flat: [List<read Piece>],
-  writes_imports: [Bool],
-) -> Int? {
-  proved require outputs.size == flat.size
-    and written.size == flat.size
-    and writes_imports.size == flat.size
-  proved require every file, pieces in flat {
-    identical(written[file], chosen(pieces, writes_imports[file]))
-      and (outputs[file].writes_imports or not writes_imports[file])
-  }
-
-  claim if result is some(file) {
-    0 <= file < flat.size
-      and outputs[file].writes_imports
-      and not writes_imports[file]
-      and depends_on_imports(flat[file])
-  } else {
-    are_chosen_for(outputs, written, flat)
-  }
-
-  for file, output in outputs {
-    if output.writes_imports
-        and not writes_imports[file]
-        and has_fallback_for_imports(flat[file], written[file]) {
-      return file
-    }
-  }
-
-  none
 }
 
 // Renders files whose sections are filled in, and whose fallbacks are chosen.

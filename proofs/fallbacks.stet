@@ -159,6 +159,7 @@ proof fn blank_imports_only_add(pieces: [Piece]) {
   claim shown.blank_bodies <= blank.blank_bodies
     and shown.dropped_fallbacks >= blank.dropped_fallbacks
   claim shown.kept.size < blank.kept.size or identical(shown.kept, blank.kept)
+  claim identical(shown, blank) or any piece in pieces { piece is :imports }
 
   if pieces.size > 0 { blank_imports_only_add(pieces[1..]) }
 }
@@ -180,14 +181,42 @@ proof fn plain_files_are_chosen(wholes: [List<Piece>]) {
   }
 }
 
-proof fn files_are_chosen(written: [List<Piece>], wholes: [List<Piece>], writes_imports: [Bool]) {
-  require written.size == wholes.size, writes_imports.size == wholes.size
+// A file has a guess exactly if one of its fallbacks depends on it.
+spec fn are_guesses_for(guesses: [Guess], wholes: [List<Piece>]) -> Bool {
+  guesses.size == wholes.size and every number, whole in wholes {
+    (guesses[number] is not :not_needed) == has_fallback_for_imports(whole)
+  }
+}
+
+proof fn files_are_chosen(written: [List<Piece>], wholes: [List<Piece>], guesses: [Guess]) {
+  require written.size == wholes.size, guesses.size == wholes.size
   require every number, whole in wholes {
-    not has_section(whole) and identical(written[number], chosen(whole, writes_imports[number]))
+    not has_section(whole)
+      and identical(written[number], chosen(whole, guesses[number] is :not_blank))
   }
 
   claim are_chosen_from(written, wholes)
   claim every number in 0..written.size { not has_section(written[number]) } by {
-    choosing_adds_nothing(wholes[number], writes_imports[number])
+    choosing_adds_nothing(wholes[number], guesses[number] is :not_blank)
+  }
+}
+
+// These outputs are the ones that `is_circular_module` asks for.
+proof fn circular_modules_are_shown(
+  outputs: [Output],
+  files: [File],
+  written: [List<Piece>],
+  wholes: [List<Piece>],
+  language: Language,
+) {
+  require are_renderings_of(outputs, files, written, language)
+  require written.size == wholes.size, files.size == wholes.size
+  claim outputs.size == wholes.size
+  claim every number, whole in wholes {
+    if has_fallback_for_imports(whole)
+        and identical(written[number], chosen(whole, writes_imports: false))
+        and outputs[number].writes_imports {
+      is_circular_module(files[number].module, files, written, wholes, language)
+    }
   }
 }
