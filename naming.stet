@@ -37,7 +37,7 @@ fn choose_names(scopes: [Scope], globals: Set<Text>, language: Language) -> Map<
     invariant named.accounts_for(unlucky[done..], scopes, language)
       and named.extends(after_exact_round)
 
-    if not numbering.grant(edit named.register, request, language) {
+    if not numbering.give_name(edit named.register, request, language) {
       fail Unnamed {
         symbol: request.symbol,
         problem: :no_legal_name(request.symbol.identity.spelling),

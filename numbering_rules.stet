@@ -1,4 +1,4 @@
-// The terms of the rule that `Numbering.grant` is proved to keep.
+// The terms of the rule that `Numbering.give_name` is proved to keep.
 
 part of emitter
 
@@ -37,8 +37,14 @@ spec fn is_unavailable(key: Str, spans: [Span], register: Register, avoided: Avo
     }
 }
 
-spec fn Numbering.has_true_lists(self, language: Language) -> Bool {
-  every stem, names in @lists { lists_names(names, stem, language) }
+spec fn Numbering.has_true_series(self, language: Language) -> Bool {
+  every stem, series in @series { series.stem == stem and series.is_true(language) }
+}
+
+// Whether what the series has worked out about its stem is right.
+spec fn Series.is_true(self, language: Language) -> Bool {
+  @stem_key == language.name_key(language.legalize(@stem))
+    and (@listed is not some(names) or lists_names(names, @stem, language))
 }
 
 spec fn lists_names(names: [Name], stem: Str, language: Language) -> Bool {
