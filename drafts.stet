@@ -47,7 +47,7 @@ fn Draft.finish(
   }
 
   claim if succeeds { not lacks_a_name(pieces, old names, old sources) }
-  claim if succeeds and is_blank(language.indentation) {
+  claim if succeeds and is_spaces_or_tabs(language.indentation) {
     is_written_out(
       result.text,
       result.writes_imports,
@@ -69,7 +69,7 @@ fn Draft.finish(
   prove lists_imports(listed, pieces, files)
   import_text = format_imports(listed, names, sources, module, language)
   text = write(pieces, names, sources, import_text, language)
-  Output { text, names, sources, writes_imports: not is_white_space(import_text) }
+  Output { text, names, sources, writes_imports: not is_blank_text(import_text) }
 }
 
 fn write(
@@ -80,11 +80,11 @@ fn write(
   language: Language,
 ) -> Text fails Problem {
   claim fails == lacks_a_name(pieces, names, sources)
-  claim if succeeds and is_blank(language.indentation) {
+  claim if succeeds and is_spaces_or_tabs(language.indentation) {
     unindented(result) == unindented(file_text(pieces, names, sources, import_text))
   }
 
-  claim if succeeds and is_blank(language.indentation) {
+  claim if succeeds and is_spaces_or_tabs(language.indentation) {
     is_verbatim_kept(result, pieces, names, sources, import_text)
   }
 
@@ -98,11 +98,11 @@ fn write(
     spec so_far =
       header(pieces, import_text) + body_text(pieces[..done], names, sources, import_text)
 
-    invariant if is_blank(language.indentation) {
-      writer.indents_with_blanks() and unindented(writer.output) == unindented(so_far)
+    invariant if is_spaces_or_tabs(language.indentation) {
+      writer.indents_with_spaces_or_tabs() and unindented(writer.output) == unindented(so_far)
     }
 
-    invariant if is_blank(language.indentation) {
+    invariant if is_spaces_or_tabs(language.indentation) {
       keeps_verbatim(writer, pieces, done, names, sources, import_text)
     }
 
@@ -128,12 +128,12 @@ fn write(
       :begin_fallback | :begin_body | :end_body => panic("the fallbacks have been chosen")
     }
 
-    proof if is_blank(language.indentation) {
+    proof if is_spaces_or_tabs(language.indentation) {
       verbatim_stays_kept(before, writer, pieces, done, names, sources, import_text)
     }
   }
 
-  proof if is_blank(language.indentation) {
+  proof if is_spaces_or_tabs(language.indentation) {
     verbatim_ends_kept(writer, pieces, names, sources, import_text)
   }
 

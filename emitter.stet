@@ -44,7 +44,9 @@ part proofs/files
 import type_parts { Nothing }
 import ./register { Holder, Name, Register, covers, is_held }
 import ./scope_set { Span }
-import ./writer { Writer, continues_in_parts, first_line, is_blank, starts_a_line, unindented }
+import ./writer {
+  Writer, continues_in_parts, first_line, is_spaces_or_tabs, starts_a_line, unindented,
+}
 
 // Makes symbols and sections, holds what the sections are filled with, and renders fragments.
 pub type Emitter {
@@ -113,7 +115,7 @@ fn render_pieces(pieces: [read Piece], language: Language) -> Output fails Probl
 
   // The search is much shorter if these two parts of the claim are proved by themselves.
   prove not has_mistake(pieces, [], language)
-  prove if is_blank(language.indentation) {
+  prove if is_spaces_or_tabs(language.indentation) {
     is_written_out(
       output.text,
       output.writes_imports,

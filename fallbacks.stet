@@ -43,11 +43,12 @@ fn choose_fallbacks(pieces: [read Piece], guess: Guess) -> List<read Piece> {
 
 fn Piece.is_blank(self, guess: Guess) -> Bool {
   match self {
-    :text(content) | :verbatim(content) => is_white_space(content)
+    :text(content) | :verbatim(content) => is_blank_text(content)
     :name(_) | :member(_) => false
     :imports => guess is not :not_blank
     else => true
   }
 }
 
-fn is_white_space(text: Str) -> Bool { text.bytes.all(byte => byte is ' ' | '\t' | '\r' | '\n') }
+// Line breaks count as blank, as they do in README.md.
+fn is_blank_text(text: Str) -> Bool { text.bytes.all(byte => byte is ' ' | '\t' | '\r' | '\n') }

@@ -53,7 +53,8 @@ spec fn are_renderings_of(
     and are_all_spellings_kept(outputs, wholes, language)
     and have_one_name_each(outputs, wholes)
     and have_true_sources(outputs, files, wholes)
-    and (not is_blank(language.indentation) or are_written_out(outputs, files, wholes, language))
+    and (not is_spaces_or_tabs(language.indentation)
+      or are_written_out(outputs, files, wholes, language))
 }
 
 spec fn has_duplicate_module(files: [File]) -> Bool {

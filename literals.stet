@@ -46,7 +46,7 @@ pub Fragment is FromLiteral<any record of ToFragment> {
 // needs this type.
 pub type Template { runs: List<List<Piece>> }
 
-const blanks = ascii_set(" \t")
+const space_or_tab = ascii_set(" \t")
 
 fn Template.parse(texts: [Str]) -> Template {
   var runs = List<List<Piece>>(), is_in_margin = false, is_in_gap = false
@@ -56,8 +56,10 @@ fn Template.parse(texts: [Str]) -> Template {
     has_line_break = whole.has('\n')
 
     if is_in_gap { run.push(:end_margin) }
-    is_in_gap =
-      index > 0 and not is_last and not whole.is_empty() and whole.skip(0, blanks) == whole.size
+    is_in_gap = index > 0
+      and not is_last
+      and not whole.is_empty()
+      and whole.skip(0, space_or_tab) == whole.size
     if is_in_gap {
       run.push(:begin_margin(whole))
       rest = ""
@@ -73,7 +75,7 @@ fn Template.parse(texts: [Str]) -> Template {
 
     if not is_last and (has_line_break or index == 0) {
       line_start = if rest.find_last('\n') is some(at) { at + 1 } else { 0 }
-      margin_end = rest.skip(line_start, blanks)
+      margin_end = rest.skip(line_start, space_or_tab)
       if margin_end > line_start {
         push_text(edit run, rest[..line_start])
         run.push(:begin_margin(rest[line_start..margin_end]))

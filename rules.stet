@@ -18,7 +18,7 @@ spec fn is_rendering_of(output: Output, pieces: [Piece], language: Language) -> 
     and is_nothing_shadowed(pieces, [], output.names, language)
     and is_nothing_captured(pieces, [], output.names, language)
     and are_spellings_kept(pieces, [], output.names, language)
-    and (not is_blank(language.indentation)
+    and (not is_spaces_or_tabs(language.indentation)
       or is_written_out(
         output.text,
         output.writes_imports,

@@ -21,7 +21,7 @@ pub type Writer {
   is_after_verbatim_break: Bool = false,
 }
 
-pub spec fn is_blank(text: [u8]) -> Bool {
+pub spec fn is_spaces_or_tabs(text: [u8]) -> Bool {
   every byte in text { byte is ' ' | '\t' }
 }
 
@@ -38,14 +38,14 @@ pub spec fn continued(kept: [u8], more: [u8]) -> [u8] {
   if last is ' ' | '\t' and starts_a_line(before) { before } else { before + [last] }
 }
 
-pub spec fn Writer.indents_with_blanks(self) -> Bool {
-  is_blank(@step) and is_blank(@indentation) and is_blank(@new_margins)
+pub spec fn Writer.indents_with_spaces_or_tabs(self) -> Bool {
+  is_spaces_or_tabs(@step) and is_spaces_or_tabs(@indentation) and is_spaces_or_tabs(@new_margins)
 }
 
 // Whether this writer has added `text` since it was `before`, and otherwise only indentation.
 pub spec fn Writer.has_added(self, before: Writer, text: [u8]) -> Bool {
-  not before.indents_with_blanks()
-    or (@indents_with_blanks()
+  not before.indents_with_spaces_or_tabs()
+    or (@indents_with_spaces_or_tabs()
       and unindented(@output) == continued(unindented(before.output), text))
 }
 
@@ -74,11 +74,12 @@ pub spec fn Writer.has_ended_with(self, before: Writer, text: [u8]) -> Bool {
   at = @output.size - text.size
   at >= 0
     and appears_at(@output, text, at)
-    and (not before.indents_with_blanks() or unindented(@output[..at]) == unindented(before.output))
+    and (not before.indents_with_spaces_or_tabs()
+      or unindented(@output[..at]) == unindented(before.output))
 }
 
 pub fn Writer.new(step: Str) -> Writer {
-  claim result.output == "" and result.indents_with_blanks() == is_blank(step)
+  claim result.output == "" and result.indents_with_spaces_or_tabs() == is_spaces_or_tabs(step)
 
   Writer { step }
 }
@@ -134,7 +135,7 @@ fn Writer.write_unsplit(edit self, text: Str) {
   first = text.get(0) else return
   if @is_at_line_start() and not @is_after_verbatim_break and first is not '\n' | '\r' {
     @write_indentation()
-    proof if @indents_with_blanks() {
+    proof if @indents_with_spaces_or_tabs() {
       indentation_is_dropped(old @output, @output[(old @output).size..])
     }
   }
@@ -149,7 +150,7 @@ fn Writer.write_unsplit(edit self, text: Str) {
 // Writes the line's margins and indents, in the order that they began.
 fn Writer.write_indentation(edit self) {
   claim (old @output).is_prefix_of(@output)
-  claim if @indents_with_blanks() { is_blank(@output[(old @output).size..]) }
+  claim if @indents_with_spaces_or_tabs() { is_spaces_or_tabs(@output[(old @output).size..]) }
 
   @output.extend(@indentation[..@inherited_size])
   var done = 0
@@ -187,8 +188,8 @@ pub fn Writer.end_indent(edit self) {
 
 // A margin is an indent at the start of a line, and plain text anywhere else.
 pub fn Writer.begin_margin(edit self, margin: Str) {
-  claim if is_blank(margin) { @has_added(old self, margin) }
-  claim if is_blank(margin) { @has_gone_on(old self, margin, false) }
+  claim if is_spaces_or_tabs(margin) { @has_added(old self, margin) }
+  claim if is_spaces_or_tabs(margin) { @has_gone_on(old self, margin, false) }
 
   @open_starts.push(@indentation.size)
   if @is_after_verbatim_break {

@@ -40,7 +40,7 @@ spec fn is_finished(
     and identical(output.names, names[number])
     and lists_sources(output.sources, flat[number], flat, files, names)
     and not has_unknown_name(flat[number], flat)
-    and (not is_blank(language.indentation)
+    and (not is_spaces_or_tabs(language.indentation)
       or is_written_out(
         output.text,
         output.writes_imports,
@@ -188,7 +188,9 @@ proof fn outputs_keep_rules(
   }
 
   claim have_true_sources(outputs, files, flat)
-  claim if is_blank(language.indentation) { are_written_out(outputs, files, flat, language) }
+  claim if is_spaces_or_tabs(language.indentation) {
+    are_written_out(outputs, files, flat, language)
+  }
 }
 
 proof fn outputs_keep_spellings(

@@ -68,7 +68,7 @@ proof fn verbatim_stays_kept(
   sources: Map<Symbol, Source>,
   import_text: Str,
 ) {
-  require 0 <= done < pieces.size, before.indents_with_blanks()
+  require 0 <= done < pieces.size, before.indents_with_spaces_or_tabs()
   require unindented(before.output) == unindented(
     header(pieces, import_text) + body_text(pieces[..done], names, sources, import_text)
   )

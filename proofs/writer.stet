@@ -8,10 +8,10 @@ pub proof fn continues_in_parts(kept: [u8], first: [u8], second: [u8]) {
   if second.size > 0 { continues_in_parts(kept, first, second[..second.size - 1]) }
 }
 
-proof fn indentation_is_dropped(text: [u8], blanks: [u8]) {
-  require starts_a_line(text), is_blank(blanks)
-  claim unindented(text + blanks) == unindented(text)
-  claim continued(unindented(text), blanks) == unindented(text)
+proof fn indentation_is_dropped(text: [u8], added: [u8]) {
+  require starts_a_line(text), is_spaces_or_tabs(added)
+  claim unindented(text + added) == unindented(text)
+  claim continued(unindented(text), added) == unindented(text)
 
-  if blanks.size > 0 { indentation_is_dropped(text, blanks[..blanks.size - 1]) }
+  if added.size > 0 { indentation_is_dropped(text, added[..added.size - 1]) }
 }
