@@ -1,8 +1,9 @@
 // Lets a string literal stand for a fragment, as in `scope("({declare(x)}) => {x} + {offset}")`.
 //
-// If a line of the literal starts with spaces or tabs, which are its margin, every line of what's
-// interpolated there gets that margin too. Spaces or tabs that are all that's between two
-// interpolations are a margin for the second.
+// There are two kinds of margin, and every line of an interpolation gets those that it's in. The
+// spaces and tabs that start a line of the literal are a margin for the rest of that line. A gap,
+// which is spaces or tabs that are all that's between two interpolations, is a margin for the
+// second. The writer treats either as plain text if it comes in the middle of a line of the output.
 
 part of emitter
 
@@ -48,49 +49,69 @@ pub type Template { runs: List<List<Piece>> }
 
 const space_or_tab = ascii_set(" \t")
 
+// `texts` are those before, between and after the literal's interpolations.
 fn Template.parse(texts: [Str]) -> Template {
-  var runs = List<List<Piece>>(), is_in_margin = false, is_in_gap = false
-  for index, whole in texts {
-    var run = List<Piece>(), rest: Str = whole
-    is_last = index == texts.size - 1
-    has_line_break = whole.has('\n')
-
-    if is_in_gap { run.push(:end_margin) }
-    is_in_gap = index > 0
-      and not is_last
-      and not whole.is_empty()
-      and whole.skip(0, space_or_tab) == whole.size
-    if is_in_gap {
-      run.push(:begin_margin(whole))
-      rest = ""
-    }
-
-    if is_in_margin and (has_line_break or is_last) {
-      line_end = rest.find_or_end('\n')
-      push_text(edit run, rest[..line_end])
-      run.push(:end_margin)
-      rest = rest[line_end..]
-      is_in_margin = false
-    }
-
-    if not is_last and (has_line_break or index == 0) {
-      line_start = if rest.find_last('\n') is some(at) { at + 1 } else { 0 }
-      margin_end = rest.skip(line_start, space_or_tab)
-      if margin_end > line_start {
-        push_text(edit run, rest[..line_start])
-        run.push(:begin_margin(rest[line_start..margin_end]))
-        rest = rest[margin_end..]
-        is_in_margin = true
-      }
-    }
-
-    push_text(edit run, rest)
-    runs.push(run)
+  var template = Template { runs: [[]] }
+  for number, line in split_into_lines(texts) {
+    if number > 0 { template.add_text("\n") }
+    template.add_line(line)
   }
 
-  Template { runs }
+  template
 }
 
-fn push_text(edit pieces: List<Piece>, content: Str) {
-  if not content.is_empty() { pieces.push(:text(content)) }
+// Returns the texts of each line of a literal. There's an interpolation between each and the next.
+fn split_into_lines(texts: [Str]) -> List<List<Str>> {
+  var found: List<List<Str>> = [[]]
+  for whole in texts {
+    for index, part in whole.split('\n').list() {
+      if index > 0 { found.push([]) }
+      found[found.size - 1].push(part)
+    }
+  }
+
+  found
+}
+
+fn Template.add_line(edit self, texts: [Str]) {
+  // A line with no interpolation has no use for a margin.
+  if texts.size == 1 { return @add_text(texts[0]) }
+
+  margin = texts[0][..texts[0].skip(0, space_or_tab)]
+  if not margin.is_empty() { @add(:begin_margin(margin)) }
+  @add_text(texts[0][margin.size..])
+  @add_interpolation()
+
+  for between in texts[1..texts.size - 1] {
+    if is_gap(between) {
+      @add(:begin_margin(between))
+      @add_interpolation()
+      @add(:end_margin)
+    } else {
+      @add_text(between)
+      @add_interpolation()
+    }
+  }
+
+  @add_text(texts[texts.size - 1])
+  if not margin.is_empty() { @add(:end_margin) }
+}
+
+fn is_gap(between: Str) -> Bool {
+  not between.is_empty() and between.skip(0, space_or_tab) == between.size
+}
+
+fn Template.add(edit self, take piece: Piece) { @runs[@runs.size - 1].push(piece) }
+
+fn Template.add_interpolation(edit self) { @runs.push([]) }
+
+// Text that follows text joins it, since each piece costs time at every render.
+fn Template.add_text(edit self, content: Str) {
+  if content.is_empty() { return }
+  edit run = @runs[@runs.size - 1]
+  if edit run.last() is some(:text(earlier)) {
+    earlier.add(content)
+  } else {
+    run.push(:text(content))
+  }
 }
