@@ -42,11 +42,10 @@ part proofs/joint_naming
 part proofs/files
 
 import type_parts { Nothing }
+import ./indentation { is_spaces_or_tabs }
 import ./register { Holder, Name, Register, covers, is_held }
 import ./scope_set { Span }
-import ./writer {
-  Writer, continues_in_parts, first_line, is_spaces_or_tabs, starts_a_line, unindented,
-}
+import ./writer { Writer, continues_in_parts, first_line, starts_a_line, unindented }
 
 // Makes symbols and sections, holds what the sections are filled with, and renders fragments.
 pub type Emitter {

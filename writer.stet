@@ -2,27 +2,17 @@
 
 part proofs/writer
 
+import ./indentation { Indentation, is_spaces_or_tabs }
+
 // A line's indentation is written along with its first character, so an empty line gets none.
 //
 // It holds bytes, since JavaScript copies a whole Text that's read after it grew.
 pub type Writer {
-  step: Text,  // What each indent adds.
   pub readonly output: List<u8> = [],
-  indentation: List<u8> = [],    // The indents and margins that are open.
-  open_starts: List<Size> = [],  // Where each of those starts in `indentation`.
-
-  // An empty line is due the part of `indentation` that began before it, and then what has begun
-  // since. A margin is due even if it has ended, and an indent only while it's open.
-  inherited_size: Size = 0,
-  new_margins: List<u8> = [],
-  new_indents: List<Size> = [],  // Where each goes in `new_margins`.
+  indentation: Indentation,
 
   // Whether the last line break was in verbatim text, and only margins have been written since.
   is_after_verbatim_break: Bool = false,
-}
-
-pub spec fn is_spaces_or_tabs(text: [u8]) -> Bool {
-  every byte in text { byte is ' ' | '\t' }
 }
 
 pub spec fn starts_a_line(before: [u8]) -> Bool {
@@ -39,7 +29,7 @@ pub spec fn continued(kept: [u8], more: [u8]) -> [u8] {
 }
 
 pub spec fn Writer.indents_with_spaces_or_tabs(self) -> Bool {
-  is_spaces_or_tabs(@step) and is_spaces_or_tabs(@indentation) and is_spaces_or_tabs(@new_margins)
+  @indentation.has_only_spaces_or_tabs()
 }
 
 // Whether this writer has added `text` since it was `before`, and otherwise only indentation.
@@ -81,7 +71,7 @@ pub spec fn Writer.has_ended_with(self, before: Writer, text: [u8]) -> Bool {
 pub fn Writer.new(step: Str) -> Writer {
   claim result.output == "" and result.indents_with_spaces_or_tabs() == is_spaces_or_tabs(step)
 
-  Writer { step }
+  Writer { indentation: Indentation(step) }
 }
 
 pub fn Writer.write(edit self, text: Str) {
@@ -134,33 +124,15 @@ fn Writer.write_unsplit(edit self, text: Str) {
 
   first = text.get(0) else return
   if @is_at_line_start() and not @is_after_verbatim_break and first is not '\n' | '\r' {
-    @write_indentation()
+    @indentation.write_due(edit @output)
     proof if @indents_with_spaces_or_tabs() {
       indentation_is_dropped(old @output, @output[(old @output).size..])
     }
   }
 
-  @inherited_size = @indentation.size
-  @new_margins.clear()
-  @new_indents.clear()
+  @indentation.note_write()
   @is_after_verbatim_break = false
   @output.extend(text)
-}
-
-// Writes the line's margins and indents, in the order that they began.
-fn Writer.write_indentation(edit self) {
-  claim (old @output).is_prefix_of(@output)
-  claim if @indents_with_spaces_or_tabs() { is_spaces_or_tabs(@output[(old @output).size..]) }
-
-  @output.extend(@indentation[..@inherited_size])
-  var done = 0
-  for place in @new_indents {
-    @output.extend(@new_margins[done..place])
-    @output.extend(@step)
-    done = place
-  }
-
-  @output.extend(@new_margins[done..])
 }
 
 pub fn Writer.end_line(edit self) {
@@ -173,17 +145,14 @@ pub fn Writer.begin_indent(edit self) {
   claim @has_added(old self, "")
   claim @has_gone_on(old self, "", false)
 
-  @open_starts.push(@indentation.size)
-  @indentation.extend(@step)
-  @new_indents.push(@new_margins.size)
+  @indentation.begin_indent()
 }
 
 pub fn Writer.end_indent(edit self) {
   claim @has_added(old self, "")
   claim @has_gone_on(old self, "", false)
 
-  @close_innermost()
-  _ = @new_indents.pop()  // It's empty if this indent began before the last write.
+  @indentation.end_indent()
 }
 
 // A margin is an indent at the start of a line, and plain text anywhere else.
@@ -191,34 +160,27 @@ pub fn Writer.begin_margin(edit self, margin: Str) {
   claim if is_spaces_or_tabs(margin) { @has_added(old self, margin) }
   claim if is_spaces_or_tabs(margin) { @has_gone_on(old self, margin, false) }
 
-  @open_starts.push(@indentation.size)
-  if @is_after_verbatim_break {
-    // This line won't be indented, but the margin is the caller's own spaces, so it stays.
-    @indentation.extend(margin)
-    @output.extend(margin)
-  } else if @is_at_line_start() {
-    @indentation.extend(margin)
-    @new_margins.extend(margin)
-  } else {
+  if not @is_at_line_start() and not @is_after_verbatim_break {
+    @indentation.begin_margin("")  // This is for `end_margin` to end.
     @write_unsplit(margin)
+    return
   }
+
+  @indentation.begin_margin(margin)
+
+  // This line won't be indented, but the margin is the caller's own spaces, so it stays.
+  if @is_after_verbatim_break { @output.extend(margin) }
 }
 
 pub fn Writer.end_margin(edit self) {
   claim @has_added(old self, "")
   claim @has_gone_on(old self, "", false)
 
-  @close_innermost()
+  @indentation.end_margin()
 }
 
 pub fn Writer.finish(take self) -> Text {
   @output.into_text() else panic("only whole texts are written")
-}
-
-fn Writer.close_innermost(edit self) {
-  start = @open_starts.pop() else panic("an indent ends only after it begins")
-  @indentation.truncate(start)
-  @inherited_size = min(@inherited_size, start)
 }
 
 fn Writer.is_at_line_start(self) -> Bool { @output.is_empty() or @output.ends_with("\n") }
