@@ -55,6 +55,8 @@ fn Directory.merge_in_alias_order(
 
 // Takes imports that are in alias order. Those with one target stay in that order.
 fn in_listing_order(used: [Symbol], sources: Map<Symbol, Source>) -> List<Symbol> {
+  // The two orders differ only in where they put the imports from other files.
+  if sources.is_empty() { return used }
   used.sorted_by(symbol => symbol.target(sources))
 }
 

@@ -138,7 +138,7 @@ fn Numbering.find_name(
   none
 }
 
-fn is_taken(key: Str, spans: [Span], register: Register, avoided: Avoided) -> Bool {
+inline fn is_taken(key: Str, spans: [Span], register: Register, avoided: Avoided) -> Bool {
   claim result == is_unavailable(key, spans, register, avoided)
 
   avoided.has(key, spans) or not register.is_free(key, spans)
@@ -233,7 +233,7 @@ fn Series.first_number_in(edit self, scope: Int) -> Int {
   first_number
 }
 
-fn Series.name(self, number: Int, language: Language) -> Name {
+inline fn Series.name(self, number: Int, language: Language) -> Name {
   claim result.text.is_empty() or is_legal_name(result, language)
 
   language.legal_name(language.numbered(@stem, number))
