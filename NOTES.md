@@ -31,7 +31,6 @@ None.
 - Imports are declared in the scope that holds `imports()`.
 - Asking for one import with two aliases, whether preferred or fixed, or as both fixed and not, makes two symbols, and each is imported.
 - An import that I spell out, and an import between my files, are two imports even if they ask for the same name. Mine is listed first. If they're rivals and name the same module, mine chooses its alias first.
-- `member` of an import that I spelled out writes its alias, and not the name that its module exports.
 
 ### Several files
 - Each render chooses its names afresh, so a symbol may have different names in two files that aren't rendered together.
