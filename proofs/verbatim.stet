@@ -83,6 +83,7 @@ proof fn verbatim_stays_kept(
       }
     }
   } by {
+    // Each earlier verbatim text stays where it was in the output.
     one_stays_kept(before, after, at, pieces, start, done, names, sources, import_text)
   }
 
